@@ -1,0 +1,175 @@
+// Reads the machines' logs, keeping the lines about one payment. README.md describes the format.
+import scan
+import time
+import ./trace { Action, Attempt, Message, Step, Trace }
+
+// `stamp` is `time` as the log spelled it.
+pub data Entry { line: Int, time: time.Timestamp, stamp: Text, action: Action, remark: Text }
+
+pub data Log { machine: Text, entries: List<Entry> }
+
+pub data Event { machine: Size, entry: Entry }
+
+// The events are numbered as the trace's steps are.
+pub data Logs { payment: Text, machines: List<Text>, events: List<Event> }
+
+// Which payment to keep. If the user named none, the logs have to be about just one.
+pub type Payment = named(Text) | found(Text) | unknown
+
+pub table Mistake   | message: Str {
+  not_utf8          | "the line isn't UTF-8"
+  bad_time          | "expected a time such as 2027-01-08T09:14:02.120Z"
+  bad_verb          | "expected a payment's id after the time, and then send, recv or note"
+  bad_send          | "expected: send MESSAGE to MACHINE"
+  bad_receive       | "expected: recv MESSAGE from MACHINE"
+  bad_attempt       | "an attempt's number is a whole number, from 1 up"
+  attempt_not_later | "each attempt needs a higher number than the one before it"
+  own_machine       | "a machine can't exchange a message with itself, so log this as a note"
+  bad_name          | "expected `machine NAME` at most once, before the first event"
+}
+
+pub type Problem =
+  | bad_line(line: Int, mistake: Mistake)
+  | second_payment(line: Int, first: Text, second: Text)
+
+pub type Mismatch = repeated_machine(Text) | no_such_payment(Text) | no_events
+
+// Reads one machine's log, a line at a time.
+pub type Reader {
+  log: Log,
+  line: Int = 0,
+  has_begun: Bool = false,
+  last_attempts: Map<Message, Attempt> = Map(),
+}
+
+// The machine is named after the file, unless the log names it.
+pub fn Reader.new(path: Str) -> Reader {
+  file_name = path.cut_last('/').1 else path
+  (stem, _) = file_name.cut_last('.')
+  Reader { log: Log { machine: if stem.is_empty() { file_name } else { stem }, entries: [] } }
+}
+
+pub fn Reader.add_line(edit self, bytes: [u8], edit payment: Payment) {
+  @line += 1
+  @parse(bytes, edit payment) catch Mistake(mistake) { fail Problem.bad_line(@line, mistake) }
+}
+
+pub fn Reader.finish(take self) -> Log { take @log }
+
+fn Reader.parse(edit self, bytes: [u8], edit payment: Payment) {
+  text = bytes.utf8() else fail Mistake.not_utf8
+  var words = Words { rest: text.trim() }
+  stamp = words.next() else return
+  if stamp.starts_with("#") { return }
+
+  had_begun = replace(edit @has_begun, true)
+  if stamp == "machine" {
+    name = words.next() else fail Mistake.bad_name
+    if had_begun or not words.rest.is_empty() { fail Mistake.bad_name }
+    @log.machine = name
+    return
+  }
+
+  time = time.Timestamp.parse(stamp) catch _ { fail Mistake.bad_time }
+  id = words.next() else fail Mistake.bad_verb
+  written = parse_action(edit words, @log.machine)
+  if not payment.admits(id, @line) { return }
+
+  action: Action = match written {
+    :send(message, number) => :send(message, @count_attempt(message, number))
+    :receive(message, number) => :receive(message, number)
+    :note => :note
+  }
+
+  @log.entries.push(Entry { line: @line, time, stamp, action, remark: words.rest })
+}
+
+// A send that gives no number is the attempt after the last one.
+fn Reader.count_attempt(edit self, message: Message, written: Attempt?) -> Attempt {
+  last: Int = @last_attempts.get(message) else 0
+  attempt = written else last.checked_add(1) else fail Mistake.attempt_not_later
+  if attempt <= last { fail Mistake.attempt_not_later }
+  @last_attempts[message] = attempt
+  attempt
+}
+
+fn Payment.admits(edit self, id: Str, line: Int) -> Bool {
+  match self {
+    :named(wanted) => return id == wanted
+    :found(first) => if id != first { fail Problem.second_payment(line, first, id) }
+    :unknown => self = :found(id)
+  }
+
+  true
+}
+
+// An action as it's written, where a send may leave out its attempt's number.
+type WrittenAction = send(Message, Attempt?) | receive(Message, Attempt?) | note
+
+fn parse_action(edit words: Words, machine: Str) -> WrittenAction {
+  match words.next() else "" {
+    "send" => {
+      (name, peer) = parse_route(edit words, "to") else fail Mistake.bad_send
+      if peer == machine { fail Mistake.own_machine }
+      :send(Message { name, from: machine, to: peer }, parse_attempt(edit words))
+    }
+    "recv" => {
+      (name, peer) = parse_route(edit words, "from") else fail Mistake.bad_receive
+      if peer == machine { fail Mistake.own_machine }
+      :receive(Message { name, from: peer, to: machine }, parse_attempt(edit words))
+    }
+    "note" => :note
+    else => fail Mistake.bad_verb
+  }
+}
+
+// Returns the message's name and the other machine's.
+fn parse_route(edit words: Words, preposition: Str) -> (Text, Text)? {
+  name: Text = try words.next()
+  if (try words.next()) != preposition { return none }
+  (name, try words.next())
+}
+
+fn parse_attempt(edit words: Words) -> Attempt? {
+  words.rest = try words.rest.strip_prefix("attempt=")
+  digits = words.next() else fail Mistake.bad_attempt
+  number = digits.parse_digits(10) else fail Mistake.bad_attempt
+  Attempt.of(number) else fail Mistake.bad_attempt
+}
+
+const blanks = ascii_set(" \t")
+
+// Takes words from the front of a line, so that the rest can be kept as it was written.
+type Words { rest: Str }
+
+fn Words.next(edit self) -> Str? {
+  var scanner = scan.new(@rest)
+  word = scanner.eat_until_one_of(blanks)
+  @rest = @rest[word.size..].trim_start()
+  if word.is_empty() { none } else { word }
+}
+
+pub fn combine(logs: [Log], payment: Payment) -> Logs {
+  var machines = List<Text>(), events = List<Event>()
+  for machine, log in logs {
+    if machines.has(log.machine) { fail Mismatch.repeated_machine(log.machine) }
+    machines.push(log.machine)
+    for entry in log.entries { events.push(Event { machine, entry }) }
+  }
+
+  match payment {
+    :named(id) if events.is_empty() => fail Mismatch.no_such_payment(id)
+    :named(id) | :found(id) => Logs { payment: id, machines, events }
+    :unknown => fail Mismatch.no_events
+  }
+}
+
+pub fn Logs.trace(self) -> Trace {
+  steps = @events.map(event => Step { machine: event.machine, action: event.entry.action })
+  Trace { machines: @machines, steps }
+}
+
+// Names an event by its machine and its line in that machine's log, as in switch:12.
+pub fn Logs.label(self, event: Size) -> Text {
+  "{@machines[@events[event].machine]}:{@events[event].entry.line}"
+}

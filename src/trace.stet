@@ -1,0 +1,19 @@
+// What the machines did, with no timestamps. Causes are worked out from this alone, so no clock can
+// affect them.
+
+// Sends with the same name, sender and receiver are attempts to deliver one message.
+pub data Message { name: Text, from: Text, to: Text }
+
+pub type Attempt = Int where it >= 1
+
+pub type Action =
+  | send(message: Message, attempt: Attempt)
+  | receive(message: Message, attempt: Attempt?)  // Only some receivers log the attempt's number.
+  | note
+
+// `machine` is an index into the trace's machines.
+pub data Step { machine: Size, action: Action }
+
+// The steps are grouped by machine, each machine's in the order of its log. Throughout the program,
+// an event is identified by its index in this list.
+pub data Trace { machines: List<Text>, steps: List<Step> }
