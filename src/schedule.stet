@@ -1,0 +1,121 @@
+// Puts the events in one order, in which each comes after everything that it waits for.
+
+// An event waits for the one before it on its machine, and a receipt also waits for its `cause`,
+// which is a send. `preferred` is a later send that it should follow too, if that's possible.
+pub data Node { machine: Size, cause: Size? = none, preferred: Size? = none }
+
+// Receipts that wait for each other. Each one's cause comes after the next receipt in the list, on
+// that receipt's machine, and the last one's comes after the first.
+pub data Deadlock { receipts: List<Size> }
+
+// `rows` has each event's position in the order, and `events` has the event at each position.
+pub type Schedule {
+  pub readonly nodes: List<Node>,
+  pub readonly rows: List<Size>,
+  pub readonly events: List<Size>,
+}
+  claim @nodes.size == @rows.size == @events.size, is_grouped(@nodes)
+
+  // Every event has a row of its own, and every row has an event.
+  claim every event, row in @rows { row < @events.size and @events[row] == event }
+  claim every row, event in @events { event < @rows.size and @rows[event] == row }
+
+  // Each machine's own order is preserved.
+  claim every later in 0..@nodes.size {
+    every earlier in 0..later {
+      if @nodes[earlier].machine == @nodes[later].machine { @rows[earlier] < @rows[later] }
+    }
+  }
+
+  // No message arrives before it leaves.
+  claim every receipt, node in @nodes {
+    if node.cause is some(send) { send < @rows.size and @rows[send] < @rows[receipt] }
+  }
+
+pub spec fn is_grouped(nodes: [Node]) -> Bool {
+  every later in 0..nodes.size {
+    every earlier in 0..later { nodes[earlier].machine <= nodes[later].machine }
+  }
+}
+
+// The event before this one on its machine.
+pub fn previous(nodes: [Node], event: Size) -> Size? {
+  require event < nodes.size
+
+  if event > 0 and nodes[event - 1].machine == nodes[event].machine { event - 1 } else { none }
+}
+
+pub fn Schedule.of(take nodes: List<Node>) -> Schedule {
+  require nodes.map(node => node.machine).is_sorted()
+  claim if succeeds { result.nodes == old nodes }
+
+  var rows: List<Size?> = List.filled(nodes.size, none), events = List<Size>()
+
+  // Each machine's next event. A machine that has finished has none here.
+  var heads = List<Size>()
+  for event in 0..nodes.size {
+    if previous(nodes, event) is none { heads.push(event) }
+  }
+
+  while events.size < nodes.size {
+    invariant rows.size == nodes.size, events.size == rows.count(row => row is not none)
+    invariant every row, event in events { event < rows.size and rows[event] == row }
+    invariant every event, place in rows {
+      if place is some(row) { row < events.size and events[row] == event }
+    }
+
+    invariant every later in 0..nodes.size {
+      every earlier in 0..later {
+        if nodes[earlier].machine == nodes[later].machine and rows[later] is some(row) {
+          is_above(rows, earlier, row)
+        }
+      }
+    }
+
+    invariant every receipt, node in nodes {
+      if node.cause is some(send) and rows[receipt] is some(row) { is_above(rows, send, row) }
+    }
+
+    ready = heads.filter(event => is_ready(nodes, rows, event))
+    next = ready.min_by(event => urgency(nodes, rows, event, events.last()))
+      else fail find_deadlock(nodes, heads)
+
+    rows[next] = events.size
+    events.push(next)
+    heads.retain(event => event != next)
+    if next + 1 < nodes.size and previous(nodes, next + 1) is not none { heads.push(next + 1) }
+  }
+
+  Schedule { nodes, rows: rows.map(row => row else panic("every event has a row")), events }
+}
+
+spec fn is_above(rows: [Size?], event: Int, row: Int) -> Bool {
+  0 <= event < rows.size and rows[event] is some(its_row) and its_row < row
+}
+
+fn is_ready(nodes: [Node], rows: [Size?], event: Size) -> Bool {
+  rows[event] is none
+    and not is_waiting(rows, previous(nodes, event))
+    and not is_waiting(rows, nodes[event].cause)
+}
+
+fn is_waiting(rows: [Size?], event: Size?) -> Bool { event is some(other) and rows[other] is none }
+
+// The ready event with the lowest key goes next. This only affects how easily the chart reads: it
+// follows a message to its receipt, and otherwise stays with the machine that it's on.
+fn urgency(nodes: [Node], rows: [Size?], event: Size, last: Size?) -> (Bool, Bool, Bool, Size) {
+  node = nodes[event]
+  (is_waiting(rows, node.preferred), node.cause is none, previous(nodes, event) != last, event)
+}
+
+// Every head is a receipt that waits for another machine, so following them has to come back round.
+fn find_deadlock(nodes: [Node], heads: [Size]) -> Deadlock {
+  var path = List<Size>(), receipt = heads.min() else panic("an event is left")
+  loop {
+    if path.find(receipt) is some(start) { return Deadlock { receipts: path[start..] } }
+    path.push(receipt)
+    send = nodes[receipt].cause else panic("only a receipt can be stuck")
+    receipt = heads.first_where(head => nodes[head].machine == nodes[send].machine)
+      else panic("the sender hasn't finished")
+  }
+}
