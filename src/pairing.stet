@@ -1,0 +1,118 @@
+// Pairs receipts with sends. An *explanation* gives each receipt a send from its pool, such that no
+// event causes itself. This module finds what's true in all explanations, and what's true in some.
+import ./pools { Delivery, Pool }
+import ./precedence { Precedence }
+import ./schedule { Deadlock, Node, Schedule }
+import ./trace { Trace }
+
+pub type Fate =
+  | delivered   // in every explanation
+  | uncertain   // in some
+  | lost        // in none
+  | unobserved  // The receiver's log wasn't given.
+
+// The sends that a receipt could come from are those at `first..end` in its pool. Many retries
+// could each have many receipts, so they aren't copied out.
+data Origin { pool: Size, first: Size, end: Size }
+
+pub type Pairing {
+  pub readonly delivery: Delivery,
+  pub readonly precedence: Precedence,
+  pools: List<Pool>,
+  origins: Map<Size, Origin> = Map(),
+  fates: Map<Size, Fate> = Map(),
+}
+
+// If the logs can't be explained by single deliveries, this allows repeated ones. It fails with a
+// Deadlock if they can't be explained at all.
+pub fn Pairing.of(trace: Trace, assumed: Delivery) -> Pairing {
+  if assumed is :at_most_once and Pairing.without_repeats(trace) is some(pairing) { return pairing }
+
+  found = pools.of(trace, :repeatable) else panic("any number of receipts can be repeats")
+  Pairing.from_pools(trace, found, :repeatable)
+}
+
+fn Pairing.without_repeats(trace: Trace) -> Pairing? {
+  found = try pools.of(trace, :at_most_once)
+  Pairing.from_pools(trace, found, :at_most_once) catch Deadlock { .. } { return none }
+}
+
+fn Pairing.from_pools(trace: Trace, found: [Pool], delivery: Delivery) -> Pairing {
+  var nodes = trace.steps.map(step => Node { machine: step.machine })
+  for pool in found {
+    for index, receipt in pool.receipts { nodes[receipt].cause = pool.cause(index) }
+  }
+
+  precedence = Precedence.of(Schedule.of(nodes), trace.machines.size)
+  var pairing = Pairing { delivery, precedence, pools: found }
+  for event, step in trace.steps {
+    if step.action is :send(message, _) {
+      pairing.fates[event] = if trace.machines.has(message.to) { :lost } else { :unobserved }
+    }
+  }
+
+  for index, pool in found { pairing.pair(index, pool) }
+  pairing
+}
+
+fn Pairing.pair(edit self, pool_index: Size, pool: Pool) {
+  reaches = pool.receipts.map(receipt => reach(@precedence, pool.sends, receipt))
+  last_reach = reaches.last() else return
+
+  used = used_up(reaches)
+  for index, receipt in pool.receipts {
+    first = if pool.sharing is :exclusive { used[index] } else { 0 }
+    @origins[receipt] = Origin { pool: pool_index, first, end: reaches[index] }
+  }
+
+  // How many of the first sends are sure to have arrived.
+  delivered = match pool.sharing {
+    :exclusive => used[reaches.size]
+    :common => if reaches[0] == 1 { 1 } else { 0 }
+    :open => 0
+  }
+
+  // When attempts can repeat, a send may be in a second pool, which mustn't undo its delivery.
+  for index, send in pool.sends[..last_reach] {
+    if @fate(send) is not :delivered {
+      @fates[send] = if index < delivered { :delivered } else { :uncertain }
+    }
+  }
+}
+
+// How many of the sends could have left before the receipt. The rest are consequences of it.
+fn reach(precedence: Precedence, sends: [Size], receipt: Size) -> Size {
+  sends.partition_point(send => not precedence.precedes(receipt, send))
+}
+
+// For each count of receipts, from 0, how many of the first sends they're sure to have taken. If
+// the first three receipts can only reach three sends, those are taken, whichever way round.
+fn used_up(reaches: [Size]) -> List<Size> {
+  var used: List<Size> = [0]
+  for index, count in reaches {
+    used.push(if count == index + 1 { count } else { used[index] })
+  }
+
+  used
+}
+
+pub fn Pairing.fate(self, send: Size) -> Fate { @fates.get(send) else panic("only a send has one") }
+
+fn Pairing.origin(self, receipt: Size) -> Origin {
+  @origins.get(receipt) else panic("only a receipt has one")
+}
+
+// The logged sends that the receipt comes from in some explanation, in the order they were made.
+pub fn Pairing.candidates(self, receipt: Size) -> [Size] {
+  origin = @origin(receipt)
+  @pools[origin.pool].sends[origin.first..origin.end]
+}
+
+// Whether the receipt could come from a send that's in none of the logs.
+pub fn Pairing.may_be_unlogged(self, receipt: Size) -> Bool {
+  @pools[@origin(receipt).pool].sharing is :open
+}
+
+pub fn Pairing.is_ambiguous(self, receipt: Size) -> Bool {
+  @candidates(receipt).size > if @may_be_unlogged(receipt) { 0 } else { 1 }
+}
