@@ -1,3 +1,4 @@
+import ./model { Faults, World }
 import ./samples { logs_of }
 
 fn paired(texts: [Str], assumed: Delivery = :at_most_once) -> Pairing {
@@ -68,4 +69,54 @@ test "logs in which a reply comes before its request can't be explained" {
     "a: recv ok from b; send m to b",
     "b: recv m from a; send ok to a",
   ]) fails Deadlock { receipts: [0, 2] }
+}
+
+fn expect_same_as_model(trace: Trace, assumed: Delivery) {
+  var delivery = copy assumed, worlds = model.worlds(trace, assumed is :repeatable)
+  if worlds.is_empty() {
+    delivery = :repeatable
+    worlds = model.worlds(trace, true)
+  }
+
+  if worlds.is_empty() {
+    expect Pairing.of(trace, assumed) fails Deadlock { .. }
+    return
+  }
+
+  pairing = Pairing.of(trace, assumed)
+  expect pairing.delivery == delivery
+  for event, step in trace.steps {
+    for other in 0..trace.steps.size {
+      is_always_before = worlds.all(world => world.leads(other, event))
+      expect pairing.precedence.precedes(other, event) == is_always_before
+    }
+
+    match step.action {
+      :send(_, _) => expect pairing.fate(event) == fate_in(worlds, event)
+      :receive(_, _) => {
+        sources = Set.of(worlds.map(world => world.sources[event])).keys()
+        logged = sources.filter_map(source => source).sorted()
+        expect pairing.candidates(event).map(send => Int(send)) == logged
+        expect pairing.may_be_unlogged(event) == sources.has(none)
+        expect pairing.is_ambiguous(event) == (sources.size > 1)
+      }
+      :note => {}
+    }
+  }
+}
+
+fn fate_in(worlds: [World], send: Int) -> Fate {
+  count = worlds.count(world => world.delivers(send))
+  if count == 0 { :lost } else if count == worlds.size { :delivered } else { :uncertain }
+}
+
+test "agrees with trying every explanation" (seed: u32, faults: Faults, assumed: Delivery) {
+  for run in 0..10 {
+    expect_same_as_model(model.random_trace(u64(seed) * 10 + u64(run), 12, faults), assumed)
+  }
+}
+
+test "a real run is always explained, with no repeats if it had none" (seed: u64, repeats: Bool) {
+  pairing = Pairing.of(model.random_trace(seed, 200, Faults { repeats }), :at_most_once)
+  expect repeats or pairing.delivery == :at_most_once
 }

@@ -1,0 +1,119 @@
+// A slow and obvious model of causality, which tries every way of pairing receipts with sends, and
+// a random network to try it on. It shares no logic with the program.
+import random
+import ./trace { Action, Attempt, Message, Step, Trace }
+
+// One way that things could have gone. `sources` has each receipt's send, or none if that isn't
+// logged. `before[b]` has a bit for b, and one for each event that leads to it.
+pub data World { sources: Map<Int, Int?>, before: List<u64> }
+
+pub fn World.leads(self, from: Int, to: Int) -> Bool { ((@before[to] >> from) & 1) == 1 }
+
+pub fn World.delivers(self, send: Int) -> Bool { @sources.values().has(send) }
+
+pub fn worlds(trace: Trace, allows_repeats: Bool) -> List<World> {
+  var pairings: List<Map<Int, Int?>> = [Map()]
+  for receipt, step in trace.steps {
+    :receive(message, attempt) = step.action else continue
+    is_repeat = attempt is not none and trace.steps[..receipt].has(step)
+    if is_repeat and not allows_repeats { return [] }
+
+    var longer = List<Map<Int, Int?>>()
+    for source in possible_sources(trace, message, attempt) {
+      for pairing in pairings {
+        if source is not none and pairing.values().has(source) and not allows_repeats { continue }
+        var extended = copy pairing
+        extended[receipt] = source
+        longer.push(extended)
+      }
+    }
+
+    pairings = longer
+  }
+
+  pairings.filter_map(sources => world_of(trace, sources))
+}
+
+fn possible_sources(trace: Trace, message: Message, wanted: Attempt?) -> List<Int?> {
+  var sources = List<Int?>(), logged = Set<Int>(), highest = 1
+  for event, step in trace.steps {
+    match step.action {
+      :send(other, attempt) if other == message => {
+        logged.add(attempt)
+        highest = max(highest, attempt)
+        if wanted is none or wanted == attempt { sources.push(event) }
+      }
+      :receive(other, some(attempt)) if other == message => highest = max(highest, attempt)
+      else => {}
+    }
+  }
+
+  is_missing = if wanted is some(attempt) { not logged.has(attempt) } else { logged.size < highest }
+  if is_missing { sources.push(none) }
+  sources
+}
+
+// Returns none if an event would cause itself.
+fn world_of(trace: Trace, sources: Map<Int, Int?>) -> World? {
+  count = trace.steps.size
+  var before = List.filled(count, u64(0))
+  for later, step in trace.steps {
+    for earlier in 0..count {
+      is_step = earlier < later and trace.steps[earlier].machine == step.machine
+      is_message = sources.has(later) and sources[later] == earlier
+      if is_step or is_message { before[later] |= u64(1) << earlier }
+    }
+  }
+
+  for middle in 0..count {
+    for later in 0..count {
+      if ((before[later] >> middle) & 1) == 1 { before[later] |= before[middle] }
+    }
+  }
+
+  for event in 0..count {
+    if ((before[event] >> event) & 1) == 1 { return none }
+    before[event] |= u64(1) << event
+  }
+
+  World { sources, before }
+}
+
+// What may go wrong in a random run, beyond lost and overtaken messages.
+pub data Faults { repeats: Bool = false, drops_lines: Bool = false, invents_receipts: Bool = false }
+
+const names: List<Text> = ["a", "b", "c", "d"]
+
+// Runs two to four machines for `moves` moves. They use few names, so retries are common.
+pub fn random_trace(seed: u64, moves: Size, faults: Faults) -> Trace {
+  var rng = random.new(seed)
+  machines = names[..2 + rng.below(3)]
+  var logs = List.filled(machines.size, List<Action>()), in_flight = List<(Message, Attempt)>()
+  var counts = Map<Message, Int>()
+  for _ in 0..moves {
+    from = rng.below(machines.size)
+    to = (from + 1 + rng.below(machines.size - 1)) % machines.size
+    name = if rng.below(6) == 0 { "n" } else { "m" }
+    message = Message { name, from: machines[from], to: machines[to] }
+    roll = rng.below(12)
+    if roll == 0 {
+      logs[from].push(:note)
+    } else if roll <= 2 and faults.invents_receipts {
+      logs[to].push(:receive(message, if roll == 1 { none } else { 1 + rng.below(2) }))
+    } else if roll <= 6 or in_flight.is_empty() {
+      counts.increment(message)
+      in_flight.push((message, counts[message]))
+      if faults.drops_lines and rng.below(4) == 0 { continue }
+      logs[from].push(:send(message, counts[message]))
+    } else {
+      (arrived, attempt) = in_flight.swap_remove(rng.below(in_flight.size))
+      if faults.repeats and rng.below(3) == 0 { in_flight.push((arrived, attempt)) }
+      receiver = machines.find(arrived.to) else panic("messages go to these machines")
+      logs[receiver].push(:receive(arrived, if rng.below(5) == 0 { attempt } else { none }))
+    }
+  }
+
+  var steps = List<Step>()
+  for machine, log in logs { steps.append(log.map(action => Step { machine, action })) }
+  Trace { machines, steps }
+}
