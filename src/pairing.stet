@@ -56,7 +56,8 @@ fn Pairing.from_pools(trace: Trace, found: [Pool], delivery: Delivery) -> Pairin
 }
 
 fn Pairing.pair(edit self, pool_index: Size, pool: Pool) {
-  reaches = pool.receipts.map(receipt => reach(@precedence, pool.sends, receipt))
+  // How many of the sends could have left before each receipt. The rest are consequences of it.
+  reaches = pool.receipts.map(receipt => @precedence.count_not_after(pool.sends, receipt))
   last_reach = reaches.last() else return
 
   used = used_up(reaches)
@@ -78,11 +79,6 @@ fn Pairing.pair(edit self, pool_index: Size, pool: Pool) {
       @fates[send] = if index < delivered { :delivered } else { :uncertain }
     }
   }
-}
-
-// How many of the sends could have left before the receipt. The rest are consequences of it.
-fn reach(precedence: Precedence, sends: [Size], receipt: Size) -> Size {
-  sends.partition_point(send => not precedence.precedes(receipt, send))
 }
 
 // For each count of receipts, from 0, how many of the first sends they're sure to have taken. If

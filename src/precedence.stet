@@ -67,6 +67,11 @@ pub fn Precedence.precedes(self, first: Size, second: Size) -> Bool {
   first <= @pasts[second][@order.nodes[first].machine]
 }
 
+// Given some of one machine's events in order, returns how many don't have to follow `event`.
+pub fn Precedence.count_not_after(self, events: [Size], event: Size) -> Size {
+  events.partition_point(other => not @precedes(event, other))
+}
+
 pub fn union(first: [Int], second: [Int]) -> Frontier {
   require first.size == second.size
 

@@ -1,0 +1,61 @@
+import ./model { Faults }
+import ./samples { logs_of }
+
+fn bearings(texts: [Str], on: Size) -> List<Bearing> {
+  trace = logs_of(texts).trace()
+  influence = Influence.of(trace, Pairing.of(trace, :at_most_once))
+  List.filled_by(trace.steps.size, event => influence.bearing(event, on))
+}
+
+test "a retry that could be the one received is a possible influence, and what follows it isn't" {
+  texts = ["a: send m to b; note timeout; send m to b; note", "b: recv m from a; note; note"]
+  expect bearings(texts, 5)
+    == [:certain, :possible, :possible, :unrelated, :certain, :itself, :unrelated]
+}
+
+test "a lost attempt influences only through its own machine" {
+  texts = ["a: send m to b; send m to b", "b: recv m from a attempt=1"]
+  expect bearings(texts, 2) == [:certain, :unrelated, :itself]
+}
+
+test "a machine with no log could have passed on anything but the receipt's consequences" {
+  texts = ["a: send m to hub; recv ok from b", "b: recv m from hub; send ok to a"]
+  expect bearings(texts, 2) == [:possible, :unrelated, :itself, :unrelated]
+}
+
+test "retries that cross don't make an event's future influence it" {
+  texts = [
+    "a: send m to b; recv n from b; send m to b",
+    "b: send n to a; recv m from a; send n to a",
+  ]
+
+  expect bearings(texts, 1) == [:certain, :itself, :unrelated, :certain, :possible, :possible]
+}
+
+test "covers all that leads to an event in any explanation" (seed: u32, faults: Faults) {
+  for run in 0..10 {
+    trace = model.random_trace(u64(seed) * 10 + u64(run), 12, faults)
+    pairing = Pairing.of(trace, :at_most_once) catch _ { continue }
+    influence = Influence.of(trace, pairing)
+    worlds = model.worlds(trace, pairing.delivery is :repeatable)
+    is_complete = worlds.all(world => not world.sources.values().has(none))
+    for on in 0..trace.steps.size {
+      for event in 0..trace.steps.size {
+        if event == on { continue }
+        count = worlds.count(world => world.leads(event, on))
+        bearing = influence.bearing(event, on)
+        if count == worlds.size {
+          expect bearing == :certain
+        } else if count > 0 {
+          expect bearing == :possible
+        } else if worlds.all(world => world.leads(on, event)) {
+          expect bearing == :unrelated
+        } else if is_complete and trace.machines.size == 2 {
+          expect bearing == :unrelated  // With two machines, no chain needs two messages.
+        } else {
+          expect bearing is :possible | :unrelated
+        }
+      }
+    }
+  }
+}
