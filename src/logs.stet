@@ -173,3 +173,14 @@ pub fn Logs.trace(self) -> Trace {
 pub fn Logs.label(self, event: Size) -> Text {
   "{@machines[@events[event].machine]}:{@events[event].entry.line}"
 }
+
+pub fn Logs.time(self, event: Size) -> Moment { @events[event].entry.time.moment() }
+
+// Finds an event by its label.
+pub fn Logs.find(self, label: Str) -> Size? {
+  for event in 0..@events.size {
+    if @label(event) == label { return event }
+  }
+
+  none
+}

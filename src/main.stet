@@ -1,21 +1,28 @@
-// The command: reads the logs that it names, and prints their events.
+// The command: reads the logs that it names, and shows what they say about one payment.
 import cli
 import io
 import system
+import ./history { History }
 import ./logs { Log, Logs, Payment }
+import ./report
+import ./wording
 
 // Charts one payment's messages from several machines' logs, ordered by cause and not by clock.
 data Options {
   logs: LogFiles,
-  payment: Text?,  // which payment to chart, if the logs have several
+  payment: Text?,    // which payment to chart, if the logs have several
+  select: Text?,     // shade all that could have influenced the event on this line of a log
+  duplicates: Bool,  // allow that the network may deliver one attempt more than once
 }
 
 type LogFiles = List<cli.File> where it.size > 0, "needs a log for at least one machine"
 
-Options is cli.Cli { logs as "LOG", payment as "-p --payment ID" }
+Options is cli.Cli {
+  logs as "LOG", payment as "-p --payment ID", select as "-s --select MACHINE:LINE"
+}
 
 // The ways that a run can fail. Each one holds the message for the user.
-type Failure = bad_input(Text) | write_failed(Text)
+type Failure = contradiction(Text) | bad_input(Text) | write_failed(Text)
 
 fn read_log(file: cli.File, edit payment: Payment) -> Log {
   var reader = logs.Reader.new(file.text())
@@ -45,9 +52,22 @@ fn read_logs(options: Options) -> Logs {
   }
 }
 
+fn find_selected(logs: Logs, label: Text?) -> Size? {
+  wanted = try label
+  logs.find(wanted) else fail Failure.bad_input("payment {logs.payment} has no event at {wanted}")
+}
+
 fn run(options: Options) {
-  payment = read_logs(options)
-  output = List.filled_by(payment.events.size, event => "{payment.label(event)}\n").join("")
+  logs = read_logs(options)
+  selected = find_selected(logs, options.select)
+  history = History.of(
+    logs,
+    if options.duplicates { :repeatable } else { :at_most_once },
+  ) catch deadlock {
+    fail Failure.contradiction(wording.contradiction(logs, deadlock))
+  }
+
+  output = report.text(history, selected)
   io.with_stdout(add => add(output)) catch e {
     fail Failure.write_failed("the output is incomplete: {e.text()}")
   }
@@ -62,6 +82,7 @@ fn main() -> u8 {
   options = cli.read<Options>("causality") catch e { return cli.report(e) }
   run(options) catch failure {
     return match failure {
+      :contradiction(message) => report_error(1, message)
       :bad_input(message) => report_error(2, message)
       :write_failed(message) => report_error(3, message)
     }

@@ -17,9 +17,46 @@ fn refusal(message: Str) -> CommandResult {
   CommandResult { exit_code: 2, stderr: "causality: {message}\n" }
 }
 
-test "lists the events" with scenarios {
+test "shows a receipt after its send, though its clock says otherwise" with scenarios {
   with_logs(() => {
-    expect run_command("bank.log switch.log").stdout == "bank:1\nbank:2\nbank:3\nswitch:1\n"
+    expect run_command("bank.log switch.log").stdout == """
+      Payment P1
+
+      bank:1    09:00:00Z       send pay to switch [maybe lost]
+      bank:2    09:00:05Z  +5s  timed out
+      bank:3    09:00:05Z  +0s  retry pay to switch, attempt 2 [maybe lost]
+      switch:1  08:59:58Z       receive pay from bank [ambiguous: attempt 1 or 2]
+
+      """
+  })
+}
+
+test "marks what bears on the selected event" with scenarios {
+  with_logs(() => {
+    lines =
+      run_command("bank.log switch.log --select switch:1").stdout.lines().map(line => Text(line))
+    expect lines[2..6].map(line => Text(line[..9]))
+      == ["*  bank:1", "?  bank:2", "?  bank:3", ">  switch"]
+    expect run_command("bank.log -s bank:4") == refusal("payment P1 has no event at bank:4")
+  })
+}
+
+test "--duplicates allows that both receipts were of one attempt" with scenarios {
+  with_logs(() => {
+    write_file("switch.log", "{switch}\n{switch}")
+    expect not run_command("bank.log switch.log").stdout.contains("maybe lost")
+    expect run_command("bank.log switch.log --duplicates").stdout.contains("maybe lost")
+  })
+}
+
+test "logs that contradict each other end with 1, and say where" with scenarios {
+  with_logs(() => {
+    now = "2027-01-08T09:00:00Z P1"
+    write_file("a", "{now} recv ok from b\n{now} send pay to b")
+    write_file("b", "{now} note\n{now} recv pay from a\n{now} send ok to a")
+    stderr = "causality: the logs contradict each other: a:1 receives what is only sent after b:2, "
+      + "and b:2 receives what is only sent after a:1\n"
+    expect run_command("a b") == CommandResult { exit_code: 1, stderr }
   })
 }
 

@@ -1,0 +1,43 @@
+// Everything that the logs tell us about a payment, ready to be shown.
+import ./influence { Influence }
+import ./logs { Logs }
+import ./pairing { Pairing }
+import ./pools { Delivery }
+import ./schedule { Schedule }
+import ./trace { Action, Attempt, Trace }
+
+// `order` is the order in which the events are shown.
+pub data Causes { pairing: Pairing, influence: Influence, order: Schedule }
+
+pub data History { logs: Logs, causes: Causes }
+
+// Fails with a Deadlock if the logs contradict each other.
+pub fn History.of(take logs: Logs, assumed: Delivery) -> History {
+  History { causes: Causes.of(logs.trace(), assumed), logs }
+}
+
+fn Causes.of(trace: Trace, assumed: Delivery) -> Causes {
+  pairing = Pairing.of(trace, assumed)
+
+  // An arrow can only be drawn from a send above it, so a receipt waits for all its candidates.
+  var nodes = copy pairing.precedence.order.nodes
+  for event, step in trace.steps {
+    if step.action is :receive(_, _) { nodes[event].preferred = pairing.candidates(event).last() }
+  }
+
+  order = Schedule.of(nodes) catch _ { panic("the same causes have been scheduled once already") }
+  Causes { influence: Influence.of(trace, pairing), pairing, order }
+}
+
+pub fn History.action(self, event: Size) -> read Action { @logs.events[event].entry.action }
+
+pub fn History.attempt(self, send: Size) -> Attempt {
+  :send(_, attempt) = @action(send) else panic("only a send is sure to have one")
+  attempt
+}
+
+// The time since the machine's previous event, by its own clock, which may have been set back.
+pub fn History.gap(self, event: Size) -> Duration? {
+  before = try schedule.previous(@causes.order.nodes, event)
+  @logs.time(event) - @logs.time(before)
+}

@@ -1,0 +1,36 @@
+// Shows a payment's history as text.
+import printf
+import unicode
+import ./history { History }
+import ./influence { Bearing }
+import ./wording
+
+table mark(bearing: Bearing) -> Str {
+  :itself    => ">"
+  :certain   => "*"
+  :possible  => "?"
+  :unrelated => ""
+}
+
+pub fn text(history: History, selected: Size?) -> Text {
+  var rows = List<List<Text>>()
+  for event in history.causes.order.events {
+    line = wording.line(history, event)
+    verdict = if line.verdict is some(found) { "[{found.text}]" } else { "" }
+    what = [line.deed, verdict, line.remark].filter(part => not part.is_empty()).join(" ")
+    var row: List<Text> = [line.label, line.clock, line.gap, what]
+    if selected is some(on) {
+      row.insert(0, mark(history.causes.influence.bearing(event, on)))
+    }
+
+    rows.push(row)
+  }
+
+  var output = printf.replace_control_chars("Payment {history.logs.payment}") + "\n\n"
+  output.add(unicode.format_table(rows, []))
+  if selected is not none {
+    output.add("\n> selected   * must have come before it   ? may have come before it\n")
+  }
+
+  output
+}

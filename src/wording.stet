@@ -1,0 +1,75 @@
+// Describes events in words, for both the chart and the text report.
+import ./history { History }
+import ./logs { Logs }
+import ./schedule { Deadlock }
+
+pub type Tone = plain | doubt | loss | unknown
+
+// What became of a send, or where a receipt came from.
+pub data Verdict { tone: Tone, text: Text }
+
+// `clock` is the time of day as the log wrote it.
+pub data Line { label: Text, clock: Text, gap: Text, deed: Text, verdict: Verdict?, remark: Text }
+
+pub fn line(history: History, event: Size) -> Line {
+  entry = history.logs.events[event].entry
+  (deed, verdict): (Text, Verdict?) = match entry.action {
+    :send(message, 1) => ("send {message.name} to {message.to}", fate(history, event))
+    :send(message, attempt) =>
+      ("retry {message.name} to {message.to}, attempt {attempt}", fate(history, event))
+    :receive(message, _) => ("receive {message.name} from {message.from}", origin(history, event))
+    :note => ("", none)
+  }
+
+  gap = match history.gap(event) {
+    some(time) => if time < 0s { "{time}" } else { "+{time}" }
+    none => ""
+  }
+
+  clock = entry.stamp["2027-01-08T".size..]
+  Line { label: history.logs.label(event), clock, gap, deed, verdict, remark: entry.remark }
+}
+
+fn fate(history: History, send: Size) -> Verdict? {
+  match history.causes.pairing.fate(send) {
+    :delivered => none
+    :uncertain => Verdict { tone: :doubt, text: "maybe lost" }
+    :lost => Verdict { tone: :loss, text: "lost" }
+    :unobserved => Verdict { tone: :unknown, text: "receiver has no log" }
+  }
+}
+
+fn origin(history: History, receipt: Size) -> Verdict {
+  pairing = history.causes.pairing
+  sends = pairing.candidates(receipt)
+  if pairing.is_ambiguous(receipt) {
+    unlogged = if pairing.may_be_unlogged(receipt) { ", or one that isn't logged" } else { "" }
+    return Verdict { tone: :doubt, text: "ambiguous: {attempts(history, sends, "or")}{unlogged}" }
+  }
+
+  send = sends.first() else return Verdict { tone: :unknown, text: "send isn't logged" }
+  Verdict { tone: :plain, text: "sent at {history.logs.label(send)}" }
+}
+
+const most_listed = 6
+
+// Names the attempts that these sends made, as in "attempt 1, 2 or 4". There has to be one.
+pub fn attempts(history: History, sends: [Size], conjunction: Str) -> Text {
+  last = history.attempt(sends[sends.size - 1])
+  if sends.size == 1 { return "attempt {last}" }
+  if sends.size > most_listed {
+    return "{sends.size} attempts, from {history.attempt(sends[0])} to {last}"
+  }
+
+  others = sends[..sends.size - 1].map(send => "{history.attempt(send)}").join(", ")
+  "attempt {others} {conjunction} {last}"
+}
+
+pub fn contradiction(logs: Logs, deadlock: Deadlock) -> Text {
+  labels = deadlock.receipts.map(receipt => logs.label(receipt))
+  links = List.filled_by(labels.size, index => {
+    "{labels[index]} receives what is only sent after {labels[(index + 1) % labels.size]}"
+  })
+
+  "the logs contradict each other: {links.join(", and ")}"
+}
