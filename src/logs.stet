@@ -184,3 +184,19 @@ pub fn Logs.find(self, label: Str) -> Size? {
 
   none
 }
+
+// The machines that the logs mention, but whose own logs weren't given.
+pub fn Logs.absent_machines(self) -> List<Text> {
+  var absent = Set<Text>()
+  for event in @events {
+    peer = match event.entry.action {
+      :send(message, _) => message.to
+      :receive(message, _) => message.from
+      :note => continue
+    }
+
+    if not @machines.has(peer) { absent.add(peer) }
+  }
+
+  absent.keys()
+}

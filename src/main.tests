@@ -27,6 +27,9 @@ test "shows a receipt after its send, though its clock says otherwise" with scen
       bank:3    09:00:05Z  +0s  retry pay to switch, attempt 2 [maybe lost]
       switch:1  08:59:58Z       receive pay from bank [ambiguous: attempt 1 or 2]
 
+      - pay from bank to switch was sent twice and received once. Maybe lost: attempt 1 or 2.
+      - Clocks disagree: switch:1 happened after bank:1, but is stamped 2s earlier.
+
       """
   })
 }

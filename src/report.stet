@@ -1,6 +1,7 @@
 // Shows a payment's history as text.
 import printf
 import unicode
+import ./findings
 import ./history { History }
 import ./influence { Bearing }
 import ./wording
@@ -30,6 +31,12 @@ pub fn text(history: History, selected: Size?) -> Text {
   output.add(unicode.format_table(rows, []))
   if selected is not none {
     output.add("\n> selected   * must have come before it   ? may have come before it\n")
+  }
+
+  found = findings.of(history)
+  if not found.is_empty() { output.add("\n") }
+  for finding in found {
+    output.add("- {printf.replace_control_chars(finding.text)}\n")
   }
 
   output

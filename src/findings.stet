@@ -1,0 +1,94 @@
+// Sums up what's unusual in a payment's history.
+import ./history { History }
+import ./pools { Exchange }
+import ./schedule
+import ./trace { Message }
+import ./wording { Tone }
+
+pub data Finding { tone: Tone, text: Text }
+
+pub fn of(history: History) -> List<Finding> {
+  var found = List<Finding>()
+  for message, exchange in pools.exchanges(history.logs.trace()) {
+    if about_message(history, message, exchange) is some(finding) { found.push(finding) }
+  }
+
+  if history.causes.pairing.delivery is :repeatable {
+    text = "This allows that the network delivered one attempt more than once."
+    found.push(Finding { tone: :doubt, text })
+  }
+
+  for machine in history.logs.absent_machines() {
+    text = "There's no log for {machine}, so nothing that it did is known."
+    found.push(Finding { tone: :unknown, text })
+  }
+
+  found + about_clocks(history)
+}
+
+// Returns none for a message that was sent once and received once.
+fn about_message(history: History, message: Message, exchange: Exchange) -> Finding? {
+  machines = history.logs.machines
+  has_receiver = machines.has(message.to)
+  lacks_sends = machines.has(message.from) and exchange.lacks_sends()
+  sends = exchange.sends.map(((send, _)) => send)
+  lost = sends.filter(send => history.causes.pairing.fate(send) is :lost)
+  uncertain = sends.filter(send => history.causes.pairing.fate(send) is :uncertain)
+  if sends.size <= 1 and exchange.receipts.size <= 1 and lost.is_empty() and not lacks_sends {
+    return none
+  }
+
+  var counts = List<Text>()
+  if not sends.is_empty() { counts.push("sent {times(sends.size)}") }
+  if has_receiver { counts.push(received(exchange.receipts.size)) }
+
+  var text = "{message.name} from {message.from} to {message.to} was {counts.join(" and ")}."
+  if not lost.is_empty() { text.add(" Lost: {wording.attempts(history, lost, "and")}.") }
+  if not uncertain.is_empty() {
+    text.add(" Maybe lost: {wording.attempts(history, uncertain, "or")}.")
+  }
+
+  if lacks_sends {
+    text.add(" An attempt is missing from the log of {message.from}.")
+  }
+
+  Finding { tone: if lost.is_empty() { :doubt } else { :loss }, text }
+}
+
+fn received(count: Size) -> Text {
+  if count == 0 { "never received" } else { "received {times(count)}" }
+}
+
+fn times(count: Size) -> Text {
+  match count {
+    1 => "once"
+    2 => "twice"
+    else => "{count} times"
+  }
+}
+
+// An event whose timestamp is earlier than that of one which must have come before it.
+data Inversion { cause: Size, effect: Size, amount: Duration }
+
+// Reports the worst inversion from each machine to each other, and within each machine.
+fn about_clocks(history: History) -> List<Finding> {
+  (logs, nodes) = (history.logs, history.causes.order.nodes)
+  var worst = Map<(Size, Size), Inversion>()
+  for effect, node in nodes {
+    for direct in [schedule.previous(nodes, effect), node.cause] {
+      cause = direct else continue
+      amount = logs.time(cause) - logs.time(effect)
+      machines = (nodes[cause].machine, node.machine)
+      if amount > (worst.get(machines)?.amount else 0s) {
+        worst[machines] = Inversion { cause, effect, amount }
+      }
+    }
+  }
+
+  worst.map(((from, to), inversion) => {
+    lead = if from == to { "A clock went back" } else { "Clocks disagree" }
+    (cause, effect) = (logs.label(inversion.cause), logs.label(inversion.effect))
+    text = "{lead}: {effect} happened after {cause}, but is stamped {inversion.amount} earlier."
+    Finding { tone: :plain, text }
+  })
+}
