@@ -1,5 +1,8 @@
 // Builds logs for the tests.
-import ./logs { Log, Logs, Payment }
+import time
+import ./history { History }
+import ./logs { Entry, Event, Log, Logs, Payment }
+import ./trace { Trace }
 
 // Reads logs that are written as "bank: send pay to switch; note timed out", with no times.
 pub fn logs_of(texts: [Str]) -> Logs {
@@ -17,4 +20,17 @@ pub fn logs_of(texts: [Str]) -> Logs {
   }
 
   logs.combine(each_log, payment)
+}
+
+// Returns none if the trace contradicts itself.
+pub fn history_of(trace: Trace) -> History? {
+  time = time.Timestamp.of(Moment.epoch())
+  events = List.filled_by(trace.steps.size, index => {
+    step = trace.steps[index]
+    entry = Entry { line: index + 1, time, stamp: "{time}", action: step.action, remark: "" }
+    Event { machine: step.machine, entry }
+  })
+
+  logs = Logs { payment: "P1", machines: trace.machines, events }
+  History.of(logs, :at_most_once) catch _ { return none }
 }
