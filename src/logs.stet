@@ -189,12 +189,7 @@ pub fn Logs.find(self, label: Str) -> Size? {
 pub fn Logs.absent_machines(self) -> List<Text> {
   var absent = Set<Text>()
   for event in @events {
-    peer = match event.entry.action {
-      :send(message, _) => message.to
-      :receive(message, _) => message.from
-      :note => continue
-    }
-
+    peer = event.entry.action.peer() else continue
     if not @machines.has(peer) { absent.add(peer) }
   }
 

@@ -2,6 +2,7 @@
 import cli
 import io
 import system
+import ./chart
 import ./history { History }
 import ./logs { Log, Logs, Payment }
 import ./report
@@ -10,6 +11,8 @@ import ./wording
 // Charts one payment's messages from several machines' logs, ordered by cause and not by clock.
 data Options {
   logs: LogFiles,
+  out: cli.File?,    // where to save the result, in place of printing it
+  text: Bool,        // write a table in place of the SVG
   payment: Text?,    // which payment to chart, if the logs have several
   select: Text?,     // shade all that could have influenced the event on this line of a log
   duplicates: Bool,  // allow that the network may deliver one attempt more than once
@@ -18,7 +21,10 @@ data Options {
 type LogFiles = List<cli.File> where it.size > 0, "needs a log for at least one machine"
 
 Options is cli.Cli {
-  logs as "LOG", payment as "-p --payment ID", select as "-s --select MACHINE:LINE"
+  logs as "LOG",
+  out as "-o --out FILE",
+  payment as "-p --payment ID",
+  select as "-s --select MACHINE:LINE"
 }
 
 // The ways that a run can fail. Each one holds the message for the user.
@@ -57,7 +63,18 @@ fn find_selected(logs: Logs, label: Text?) -> Size? {
   logs.find(wanted) else fail Failure.bad_input("payment {logs.payment} has no event at {wanted}")
 }
 
+fn check_output(options: Options) {
+  out = options.out else return
+  for file in options.logs {
+    is_log = io.is_same_file(file.path(), out.path()) catch e { fail Failure.bad_input("{e}") }
+    if is_log {
+      fail Failure.bad_input("--out would overwrite the log {file.text()}")
+    }
+  }
+}
+
 fn run(options: Options) {
+  check_output(options)
   logs = read_logs(options)
   selected = find_selected(logs, options.select)
   history = History.of(
@@ -67,9 +84,9 @@ fn run(options: Options) {
     fail Failure.contradiction(wording.contradiction(logs, deadlock))
   }
 
-  output = report.text(history, selected)
-  io.with_stdout(add => add(output)) catch e {
-    fail Failure.write_failed("the output is incomplete: {e.text()}")
+  output = if options.text { report.text(history, selected) } else { chart.svg(history) }
+  io.save_or_print(options.out?.path(), add => add(output)) catch e {
+    fail Failure.write_failed("couldn't write the output: {e}")
   }
 }
 

@@ -1,5 +1,5 @@
 // These tests run the real main on a simulated machine.
-import server/scenarios { CommandResult, run_command, start_command, write_file }
+import server/scenarios { CommandResult, read_file, run_command, start_command, write_file }
 
 const bank = """
   2027-01-08T09:00:00Z P1 send pay to switch
@@ -19,7 +19,7 @@ fn refusal(message: Str) -> CommandResult {
 
 test "shows a receipt after its send, though its clock says otherwise" with scenarios {
   with_logs(() => {
-    expect run_command("bank.log switch.log").stdout == """
+    expect run_command("--text bank.log switch.log").stdout == """
       Payment P1
 
       bank:1    09:00:00Z       send pay to switch [maybe lost]
@@ -36,8 +36,9 @@ test "shows a receipt after its send, though its clock says otherwise" with scen
 
 test "marks what bears on the selected event" with scenarios {
   with_logs(() => {
-    lines =
-      run_command("bank.log switch.log --select switch:1").stdout.lines().map(line => Text(line))
+    lines = run_command("--text bank.log switch.log --select switch:1").stdout
+      .lines()
+      .map(line => Text(line))
     expect lines[2..6].map(line => Text(line[..9]))
       == ["*  bank:1", "?  bank:2", "?  bank:3", ">  switch"]
     expect run_command("bank.log -s bank:4") == refusal("payment P1 has no event at bank:4")
@@ -47,8 +48,21 @@ test "marks what bears on the selected event" with scenarios {
 test "--duplicates allows that both receipts were of one attempt" with scenarios {
   with_logs(() => {
     write_file("switch.log", "{switch}\n{switch}")
-    expect not run_command("bank.log switch.log").stdout.contains("maybe lost")
-    expect run_command("bank.log switch.log --duplicates").stdout.contains("maybe lost")
+    expect not run_command("--text bank.log switch.log").stdout.contains("maybe lost")
+    expect run_command("--text bank.log switch.log --duplicates").stdout.contains("maybe lost")
+  })
+}
+
+test "prints the chart, or saves it, but never over a log" with scenarios {
+  with_logs(() => {
+    printed = run_command("bank.log switch.log").stdout
+    expect printed.starts_with("<svg ")
+    expect run_command("bank.log switch.log -o chart.svg") == CommandResult {}
+    expect read_file("chart.svg") == printed
+    expect run_command("bank.log -o ./bank.log")
+      == refusal("--out would overwrite the log bank.log")
+    expect read_file("bank.log") == bank
+    expect run_command("bank.log -o no/chart.svg").exit_code == 3
   })
 }
 

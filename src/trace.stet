@@ -11,6 +11,15 @@ pub type Action =
   | receive(message: Message, attempt: Attempt?)  // Only some receivers log the attempt's number.
   | note
 
+// The machine at the message's other end.
+pub fn Action.peer(self) -> Str? {
+  match self {
+    :send(message, _) => message.to
+    :receive(message, _) => message.from
+    :note => none
+  }
+}
+
 // `machine` is an index into the trace's machines.
 pub data Step { machine: Size, action: Action }
 

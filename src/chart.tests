@@ -1,0 +1,25 @@
+import ./samples { logs_of }
+
+fn chart_of(texts: [Str]) -> Text { svg(History.of(logs_of(texts), :at_most_once)) }
+
+test "has a lane for each machine, and a dashed one for a machine with no log" {
+  chart = chart_of(["a: send m to c", "b:"])
+  expect chart.count(`class="lane"`) == 2 and chart.count(`class="lane absent"`) == 1
+}
+
+test "draws each kind of message in its own way" {
+  chart = chart_of([
+    "a: send m to b; send m to b; send n to b; send o to b; send p to c",
+    "b: recv m from a; recv n from a",
+  ])
+
+  expect ["sure", "ambiguous", "lost", "unknown"].map(kind => chart.count("\"arrow {kind}\""))
+    == [1, 2, 1, 1]
+  expect chart.count(">?</text>") == 1
+}
+
+test "nothing in a log can become markup" {
+  chart = chart_of(["<a>: send <script> to \"&; note </svg>\u{1}"])
+  expect not chart.contains("<script") and not chart.contains("<a>") and not chart.contains("\u{1}")
+  expect chart.count("</svg>") == chart.count("<svg")
+}

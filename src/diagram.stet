@@ -1,0 +1,110 @@
+// Draws the lanes, the events on them and the arrows between them.
+import markup
+import unicode
+import ./arrows { Stub }
+import ./history { History }
+import ./layout { Layout, Point, lanes_top, row_height, text_width }
+import ./trace { Action }
+
+pub table Stroke | color: Literal | dashes: Literal | tip: Literal {
+  sure           | "#27496d"      | "none"          | "M-9 -4 L0 0 L-9 4 Z"
+  ambiguous      | "#c46f00"      | "6 4"           | "M-9 -4 L0 0 L-9 4 Z"
+  lost           | "#c52222"      | "none"          | "M-4 -4 L4 4 M-4 4 L4 -4"
+  unknown        | "#66727f"      | "2 3"           | "M-8 -4 L0 0 L-8 4 L0 0"
+}
+
+const dot_radius = 5
+
+pub fn draw(history: History, layout: Layout) -> Html {
+  var parts = List.filled_by(layout.lanes.size, index => lane(history, layout, index))
+  var tags = List<Html>()
+  drawn = arrows.all(history)
+  for each in drawn {
+    (from, to) = (layout.points[each.send], layout.points[each.receipt])
+    stroke: Stroke = if each.is_ambiguous { :ambiguous } else { :sure }
+    parts.push(arrow(from, to, stroke, setback: dot_radius + 2))
+    tags.push(tag(history.action(each.send), from, to, layout.lane_gap))
+  }
+
+  for (event, stub) in arrows.stubs(history, drawn) {
+    (from, to) = stub_ends(history, layout, event, stub)
+    setback = if stub is :from_unknown { dot_radius + 2 } else { 0 }
+    parts.push(arrow(from, to, if stub is :lost { :lost } else { :unknown }, setback))
+    tags.push(tag(history.action(event), from, to, layout.lane_gap))
+  }
+
+  dots = List.filled_by(layout.points.size, event => dot(history, event, layout.points[event]))
+  "{parts}{tags}{dots}"
+}
+
+fn lane(history: History, layout: Layout, index: Size) -> Html {
+  (name, x) = (layout.lanes[index], layout.lane_x(index))
+  has_log = index < history.logs.machines.size
+  class: Literal = if has_log { "lane" } else { "lane absent" }
+  fill: Literal = if has_log { "#1f2933" } else { "#8793a0" }
+  half = text_width(name) / 2 + 12
+  """
+    <path class="{class}" d="M{x} {lanes_top} V{layout.lanes_bottom()}"/>
+    <rect x="{x - half}" y="{lanes_top - 26}" width="{half * 2}" height="26" rx="5" fill="{fill}"/>
+    <text class="machine" x="{x}" y="{lanes_top - 9}">{name}</text>
+
+    """
+}
+
+// A stub points along its message's way, and stops short of the next lane and the next row.
+fn stub_ends(history: History, layout: Layout, event: Size, stub: Stub) -> (Point, Point) {
+  peer = history.action(event).peer() else panic("a note has no stub")
+  peer_x = layout.lane_x(layout.lanes.find(peer) else panic("every peer has a lane"))
+  here = layout.points[event]
+  x = here.x + (peer_x - here.x).sign() * layout.lane_gap * 7 / 10
+  drop = row_height * 6 / 10
+  if stub is :from_unknown {
+    (Point { x, y: here.y - drop }, here)
+  } else {
+    (here, Point { x, y: here.y + drop })
+  }
+}
+
+// The tip stops `setback` short of `to`, to leave room for a dot there.
+pub fn arrow(from: Point, to: Point, stroke: Stroke, setback: Int) -> Html {
+  angle = F64(to.y - from.y).atan2(F64(to.x - from.x)).to_degrees().to_fixed(1)
+  place = "translate({to.x} {to.y}) rotate({angle}) translate({-setback})"
+  """
+    <g class="arrow {stroke.name}" stroke="{stroke.color}"><line x1="{from.x}" y1="{from.y}" x2="{to.x}" y2="{to.y}" stroke-dasharray="{stroke.dashes}"/><path d="{stroke.tip}" fill="{stroke.color}" transform="{place}"/></g>
+
+    """
+}
+
+// Writes the message's name along an arrow, within the first gap between lanes that it crosses.
+fn tag(action: Action, from: Point, to: Point, lane_gap: Int) -> Html {
+  text: Text = match action {
+    :send(message, 1) | :receive(message, _) => unicode.truncate(message.name, 16)
+    :send(message, attempt) => "{unicode.truncate(message.name, 14)} #{attempt}"
+    :note => panic("a note has no arrow")
+  }
+
+  (across, down) = (to.x - from.x, to.y - from.y)
+  along = min(across.abs(), lane_gap) / 2
+  (x, y) = (from.x + across.sign() * along, from.y + down * along / across.abs())
+  place = "translate({x} {y}) rotate({(F64(down) / F64(across)).atan().to_degrees().to_fixed(1)})"
+  """
+    <g transform="{place}"><text class="tag halo" y="-5">{text}</text><text class="tag" y="-5">{text}</text></g>
+
+    """
+}
+
+fn dot(history: History, event: Size, at: Point) -> Html {
+  match history.action(event) {
+    :note => "<rect x='{at.x - 4}' y='{at.y - 4}' width='8' height='8' fill='#fff' stroke='#66727f' stroke-width='1.6'/>\n"
+    :receive(_, _) if history.causes.pairing.is_ambiguous(event) => question_mark(at)
+    else => "<circle cx='{at.x}' cy='{at.y}' r='{dot_radius}' fill='{Stroke.sure.color}'/>\n"
+  }
+}
+
+fn question_mark(at: Point) -> Html {
+  """
+    <circle cx="{at.x}" cy="{at.y}" r="{dot_radius + 3}" fill="{Stroke.ambiguous.color}"/>
+    <text class="machine" x="{at.x}" y="{at.y + 4}">?</text>
+
+    """
+}

@@ -1,0 +1,44 @@
+// Where things go in the chart, in pixels. Each machine has a vertical lane, and each event has a
+// row of its own, which continues to the right of the lanes as a line of text.
+import unicode
+import ./history { History }
+
+pub const margin = 28
+pub const row_height = 30
+pub const lanes_top = 140
+
+const least_lane_gap = 180
+
+// A little more than a character's width in the chart's monospaced font.
+const char_width = 7.4
+
+pub data Point { x: Int, y: Int }
+
+// `lanes` has the machines with logs, and then those that the logs only mention.
+pub data Layout { lanes: List<Text>, lane_gap: Int, points: List<Point> }
+
+pub fn Layout.of(history: History) -> Layout {
+  lanes = history.logs.machines + history.logs.absent_machines()
+  lane_gap = max(least_lane_gap, widest(lanes) + 44)
+  var layout = Layout { lanes, lane_gap, points: [] }
+  order = history.causes.order
+  for event, node in order.nodes {
+    y = lanes_top + (order.rows[event] + 1) * row_height
+    layout.points.push(Point { x: layout.lane_x(node.machine), y })
+  }
+
+  layout
+}
+
+pub fn Layout.lane_x(self, lane: Int) -> Int { margin + @lane_gap / 2 + lane * @lane_gap - 10 }
+
+pub fn Layout.lanes_bottom(self) -> Int { lanes_top + (@points.size + 1) * row_height }
+
+// Where the rows' text begins.
+pub fn Layout.table_x(self) -> Int { margin + @lanes.size * @lane_gap - 10 }
+
+pub fn text_width(text: Str) -> Int {
+  (F64(unicode.display_width(text)) * char_width).ceil().to_int() else panic("a width is finite")
+}
+
+pub fn widest(texts: [Text]) -> Int { texts.map(text => text_width(text)).max() else 0 }
