@@ -13,8 +13,9 @@ test "draws each kind of message in its own way" {
     "b: recv m from a; recv n from a",
   ])
 
+  // The legend has one of each too.
   expect ["sure", "ambiguous", "lost", "unknown"].map(kind => chart.count("\"arrow {kind}\""))
-    == [1, 2, 1, 1]
+    == [2, 3, 2, 2]
   expect chart.count(">?</text>") == 1
 }
 
@@ -22,4 +23,10 @@ test "nothing in a log can become markup" {
   chart = chart_of(["<a>: send <script> to \"&; note </svg>\u{1}"])
   expect not chart.contains("<script") and not chart.contains("<a>") and not chart.contains("\u{1}")
   expect chart.count("</svg>") == chart.count("<svg")
+}
+
+test "says in words what's ambiguous, beside the receipt and below the chart" {
+  chart = chart_of(["a: send m to b; send m to b", "b: recv m from a"])
+  expect chart.contains("[ambiguous: attempt 1 or 2]")
+    and chart.contains("Maybe lost: attempt 1 or 2.")
 }

@@ -14,23 +14,29 @@ pub table Stroke | color: Literal | dashes: Literal | tip: Literal {
 }
 
 const dot_radius = 5
+const mark_radius = 8  // The question mark on an ambiguous receipt.
 
 pub fn draw(history: History, layout: Layout) -> Html {
   var parts = List.filled_by(layout.lanes.size, index => lane(history, layout, index))
-  var tags = List<Html>()
+  var tags = List<Html>(), tagged = Set<Size>()
   drawn = arrows.all(history)
   for each in drawn {
     (from, to) = (layout.points[each.send], layout.points[each.receipt])
-    stroke: Stroke = if each.is_ambiguous { :ambiguous } else { :sure }
-    parts.push(arrow(from, to, stroke, setback: dot_radius + 2))
-    tags.push(tag(history.action(each.send), from, to, layout.lane_gap))
+    (stroke, setback): (Stroke, Int) = if each.is_ambiguous {
+      (:ambiguous, mark_radius)
+    } else {
+      (:sure, dot_radius)
+    }
+
+    parts.push(arrow(from, to, stroke, setback))
+    if tagged.add(each.send) { tags.push(tag(history.action(each.send), from, to)) }
   }
 
   for (event, stub) in arrows.stubs(history, drawn) {
     (from, to) = stub_ends(history, layout, event, stub)
-    setback = if stub is :from_unknown { dot_radius + 2 } else { 0 }
-    parts.push(arrow(from, to, if stub is :lost { :lost } else { :unknown }, setback))
-    tags.push(tag(history.action(event), from, to, layout.lane_gap))
+    stroke: Stroke = if stub is :lost { :lost } else { :unknown }
+    parts.push(arrow(from, to, stroke, if stub is :from_unknown { mark_radius } else { 0 }))
+    tags.push(tag(history.action(event), from, to))
   }
 
   dots = List.filled_by(layout.points.size, event => dot(history, event, layout.points[event]))
@@ -75,20 +81,22 @@ pub fn arrow(from: Point, to: Point, stroke: Stroke, setback: Int) -> Html {
     """
 }
 
-// Writes the message's name along an arrow, within the first gap between lanes that it crosses.
-fn tag(action: Action, from: Point, to: Point, lane_gap: Int) -> Html {
+// Writes the message's name along an arrow. Tags at the arrows' middles would collide wherever two
+// arrows cross, so each goes at the start, where a send has its row to itself.
+fn tag(action: Action, from: Point, to: Point) -> Html {
   text: Text = match action {
-    :send(message, 1) | :receive(message, _) => unicode.truncate(message.name, 16)
-    :send(message, attempt) => "{unicode.truncate(message.name, 14)} #{attempt}"
+    :send(message, 1) | :receive(message, _) => unicode.truncate(message.name, 14)
+    :send(message, attempt) => "{unicode.truncate(message.name, 12)} #{attempt}"
     :note => panic("a note has no arrow")
   }
 
-  (across, down) = (to.x - from.x, to.y - from.y)
-  along = min(across.abs(), lane_gap) / 2
-  (x, y) = (from.x + across.sign() * along, from.y + down * along / across.abs())
-  place = "translate({x} {y}) rotate({(F64(down) / F64(across)).atan().to_degrees().to_fixed(1)})"
+  slope = F64(to.y - from.y) / F64(to.x - from.x)
+  place = "translate({from.x} {from.y}) rotate({slope.atan().to_degrees().to_fixed(1)})"
+  (x, anchor): (Int, Literal) = if to.x > from.x { (14, "start") } else { (-14, "end") }
   """
-    <g transform="{place}"><text class="tag halo" y="-5">{text}</text><text class="tag" y="-5">{text}</text></g>
+    <g transform="{place}" text-anchor="{anchor}">
+    <text class="tag halo" x="{x}" y="-5">{text}</text><text class="tag" x="{x}" y="-5">{text}</text>
+    </g>
 
     """
 }
@@ -103,7 +111,7 @@ fn dot(history: History, event: Size, at: Point) -> Html {
 
 fn question_mark(at: Point) -> Html {
   """
-    <circle cx="{at.x}" cy="{at.y}" r="{dot_radius + 3}" fill="{Stroke.ambiguous.color}"/>
+    <circle cx="{at.x}" cy="{at.y}" r="{mark_radius}" fill="{Stroke.ambiguous.color}"/>
     <text class="machine" x="{at.x}" y="{at.y + 4}">?</text>
 
     """

@@ -6,9 +6,10 @@
   text.doubt, tspan.doubt { fill: #a85a00 }
   text.loss, tspan.loss { fill: #c52222 }
   tspan.doubt, tspan.loss { font-weight: bold }
-  .tag { font-size: 11px; text-anchor: middle }
+  .remark { font-style: italic }
+  .tag { font-size: 11px }
   .halo { stroke: #fff; stroke-width: 3px; stroke-linejoin: round }
-  .rule { stroke: #dde2e8; stroke-dasharray: 1 4 }
+  .rule { stroke: #b9c2cc; stroke-dasharray: 1 4 }
   .lane { stroke: #8793a0; stroke-width: 2 }
   .absent { stroke-dasharray: 3 6 }
   .arrow { stroke-width: 1.6; fill: none }
