@@ -6,6 +6,7 @@ import ./diagram { Stroke }
 import ./findings
 import ./history { History }
 import ./layout { Layout, Point, lanes_top, margin, text_width, widest }
+import ./shading { Shade }
 import ./wording { Line }
 
 // Markup, and the corner where it ends.
@@ -72,10 +73,8 @@ table meaning(stroke: Stroke) -> Str {
 }
 
 pub fn legend() -> Block {
-  var markup: Html = """
-    <text class="quiet" x="{margin}" y="64">Ordered by cause, not by clock. Only a chain of lines and arrows puts one event before another.</text>
-
-    """
+  note = "Ordered by cause, not by clock. Only a chain of lines and arrows puts one event before another."
+  var markup: Html = "<text class='quiet' x='{margin}' y='64'>{note}</text>\n"
 
   var x = margin
   for stroke in Stroke.all {
@@ -84,7 +83,20 @@ pub fn legend() -> Block {
     x += 46 + text_width(meaning(stroke)) + 22
   }
 
-  Block { markup, right: x, bottom: 92 }
+  prompt = "Select an event to shade what"
+  markup.add("<text class='quiet' x='{margin}' y='118'>{prompt}</text>\n")
+  x = margin + text_width(prompt) + 6
+  for shade in Shade.all {
+    width = text_width(shade.meaning) + 16
+    markup.add("""
+      <rect x="{x}" y="104" width="{width}" height="20" rx="3" fill="{shade.color}"/>
+      <text x="{x + 8}" y="118">{shade.meaning}</text>
+
+      """)
+    x += width + 8
+  }
+
+  Block { markup, right: margin + text_width(note), bottom: 124 }
 }
 
 pub fn summary(history: History, top: Int, right: Int) -> Block {

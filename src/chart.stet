@@ -4,11 +4,12 @@ import ./captions
 import ./diagram
 import ./history { History }
 import ./layout { Layout, margin, text_width }
+import ./shading
 import ./wording
 
 const style: Html = embed "style.html"
 
-pub fn svg(history: History) -> Text {
+pub fn svg(history: History, selected: Size?) -> Text {
   layout = Layout.of(history)
   title = "Payment {history.logs.payment}"
   lines = List.filled_by(layout.points.size, event => wording.line(history, event))
@@ -23,7 +24,9 @@ pub fn svg(history: History) -> Text {
     <title>{title}</title>
     {style}<rect width="{width}" height="{height}" fill="#fff"/>
     <text class="heading" x="{margin}" y="42">{title}</text>
-    {legend.markup}{table.markup}{diagram.draw(history, layout)}{summary.markup}</svg>
+    {legend.markup}{shading.draw(history, layout, lines, right, selected)}<g class="over">
+    {table.markup}{diagram.draw(history, layout)}</g>
+    {summary.markup}</svg>
 
     """
 

@@ -1,6 +1,6 @@
 import ./samples { logs_of }
 
-fn chart_of(texts: [Str]) -> Text { svg(History.of(logs_of(texts), :at_most_once)) }
+fn chart_of(texts: [Str]) -> Text { svg(History.of(logs_of(texts), :at_most_once), none) }
 
 test "has a lane for each machine, and a dashed one for a machine with no log" {
   chart = chart_of(["a: send m to c", "b:"])

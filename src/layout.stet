@@ -5,7 +5,7 @@ import ./history { History }
 
 pub const margin = 28
 pub const row_height = 30
-pub const lanes_top = 140
+pub const lanes_top = 166
 
 const least_lane_gap = 180
 

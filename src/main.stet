@@ -84,7 +84,7 @@ fn run(options: Options) {
     fail Failure.contradiction(wording.contradiction(logs, deadlock))
   }
 
-  output = if options.text { report.text(history, selected) } else { chart.svg(history) }
+  output = if options.text { report.text(history, selected) } else { chart.svg(history, selected) }
   io.save_or_print(options.out?.path(), add => add(output)) catch e {
     fail Failure.write_failed("couldn't write the output: {e}")
   }

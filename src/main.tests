@@ -66,6 +66,14 @@ test "prints the chart, or saves it, but never over a log" with scenarios {
   })
 }
 
+test "the chart opens with a shade only if an event is selected" with scenarios {
+  with_logs(() => {
+    unshaded = `<g class="initial"></g>`
+    expect run_command("bank.log switch.log").stdout.contains(unshaded)
+    expect not run_command("bank.log switch.log -s switch:1").stdout.contains(unshaded)
+  })
+}
+
 test "logs that contradict each other end with 1, and say where" with scenarios {
   with_logs(() => {
     now = "2027-01-08T09:00:00Z P1"

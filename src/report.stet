@@ -30,7 +30,7 @@ pub fn text(history: History, selected: Size?) -> Text {
   var output = printf.replace_control_chars("Payment {history.logs.payment}") + "\n\n"
   output.add(unicode.format_table(rows, []))
   if selected is not none {
-    output.add("\n> selected   * must have come before it   ? may have come before it\n")
+    output.add("\n> selected   * must have come before it   ? may have influenced it\n")
   }
 
   found = findings.of(history)

@@ -13,4 +13,10 @@
   .lane { stroke: #8793a0; stroke-width: 2 }
   .absent { stroke-dasharray: 3 6 }
   .arrow { stroke-width: 1.6; fill: none }
+  .selected { fill: none; stroke: #1766d1; stroke-width: 2 }
+  .over, .shade, .initial { pointer-events: none }
+  .row { pointer-events: all; cursor: pointer; outline: none }
+  .row:hover { fill: #1766d1; fill-opacity: 0.06 }
+  .row:focus + .shade { display: inline }
+  .rows:focus-within .initial { display: none }
 </style>

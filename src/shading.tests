@@ -1,0 +1,33 @@
+import ./influence { Bearing }
+import ./model { Faults }
+import ./samples { history_of }
+
+// Whether the outline of the region with this class passes below the event, on its lane.
+fn covers(markup: Str, class: Str, layout: Layout, event: Size) -> Bool {
+  rest = markup.cut_text("<g class='{class}'").1 else return false
+  outline = rest.cut_text("points='").1 else panic("a region has an outline")
+  at = layout.points[event]
+  outline.cut('\'').0.split(' ').any(corner => {
+    (x, some(y)) = corner.cut(',') else panic("a corner is x,y")
+    x.to_int() == at.x - shoulder and y.to_int() is some(bottom) and bottom > at.y
+  })
+}
+
+test "a shade covers just the events that bear on its own" (seed: u64, faults: Faults) {
+  history = history_of(model.random_trace(seed, 12, faults)) else return
+  layout = Layout.of(history)
+  for on in history.causes.order.events {
+    markup = shade(history, layout, 1000, on).into_text()
+    for event in history.causes.order.events {
+      seen: Bearing = if covers(markup, "certain", layout, event) {
+        if event == on { :itself } else { :certain }
+      } else if covers(markup, "possible", layout, event) {
+        :possible
+      } else {
+        :unrelated
+      }
+
+      expect seen == history.causes.influence.bearing(event, on)
+    }
+  }
+}
