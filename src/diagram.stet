@@ -33,10 +33,14 @@ pub fn draw(history: History, layout: Layout) -> Html {
   }
 
   for (event, stub) in arrows.stubs(history, drawn) {
-    (from, to) = stub_ends(history, layout, event, stub)
-    stroke: Stroke = if stub is :lost { :lost } else { :unknown }
-    parts.push(arrow(from, to, stroke, if stub is :from_unknown { mark_radius } else { 0 }))
-    tags.push(tag(history.action(event), from, to))
+    (here, far) = (layout.points[event], far_end(history, layout, event, stub))
+    parts.push(match stub {
+      :lost => arrow(here, far, :lost, setback: 0)
+      :to_unknown => arrow(here, far, :unknown, setback: 0)
+      :from_unknown => arrow(far, here, :unknown, setback: mark_radius)
+    })
+
+    tags.push(tag(history.action(event), here, far))
   }
 
   dots = List.filled_by(layout.points.size, event => dot(history, event, layout.points[event]))
@@ -57,18 +61,14 @@ fn lane(history: History, layout: Layout, index: Size) -> Html {
     """
 }
 
-// A stub points along its message's way, and stops short of the next lane and the next row.
-fn stub_ends(history: History, layout: Layout, event: Size, stub: Stub) -> (Point, Point) {
+// A stub points along its message's way, and stays within its row and short of the next lane.
+fn far_end(history: History, layout: Layout, event: Size, stub: Stub) -> Point {
   peer = history.action(event).peer() else panic("a note has no stub")
   peer_x = layout.lane_x(layout.lanes.find(peer) else panic("every peer has a lane"))
   here = layout.points[event]
   x = here.x + (peer_x - here.x).sign() * layout.lane_gap * 7 / 10
-  drop = row_height * 6 / 10
-  if stub is :from_unknown {
-    (Point { x, y: here.y - drop }, here)
-  } else {
-    (here, Point { x, y: here.y + drop })
-  }
+  drop = row_height * 4 / 10
+  Point { x, y: if stub is :from_unknown { here.y - drop } else { here.y + drop } }
 }
 
 // The tip stops `setback` short of `to`, to leave room for a dot there.
@@ -82,7 +82,7 @@ pub fn arrow(from: Point, to: Point, stroke: Stroke, setback: Int) -> Html {
 }
 
 // Writes the message's name along an arrow. Tags at the arrows' middles would collide wherever two
-// arrows cross, so each goes at the start, where a send has its row to itself.
+// arrows cross, so each goes beside `from`, which is an event with a row to itself.
 fn tag(action: Action, from: Point, to: Point) -> Html {
   text: Text = match action {
     :send(message, 1) | :receive(message, _) => unicode.truncate(message.name, 14)
