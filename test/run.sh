@@ -1,9 +1,16 @@
 #!/bin/sh
-# Runs the built program, $PROGRAM, in an empty folder.
+# Runs the built program, $PROGRAM, on README.md's example. It starts in an empty folder.
 set -eu
 
-echo '2027-01-08T09:00:00Z P1 send pay to switch' > bank.log
-"$PROGRAM" --text bank.log > out
-grep -q bank:1 out
+example=$(dirname "$0")/../examples/timeout
+set -- "$example/sending-bank.log" "$example/switch.log" "$example/receiving-bank.log"
+
+"$PROGRAM" "$@" --select receiving-bank:2 --out chart.svg
+cmp chart.svg "$example/chart.svg"
+
+"$PROGRAM" "$@" --text > out
+grep -qF 'receive transfer from sending-bank [ambiguous: attempt 1 or 2]' out
+grep -qF 'send credit to receiving-bank [lost]' out
+
 "$PROGRAM" --help > out
 grep -q usage out
