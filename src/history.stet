@@ -16,6 +16,20 @@ pub fn History.of(take logs: Logs, assumed: Delivery) -> History {
   History { causes: Causes.of(logs.trace(), assumed), logs }
 }
 
+// Timestamps are never evidence: logs that differ only in those have the same causes.
+pub proof fn clocks_change_nothing(first: Logs, second: Logs, assumed: Delivery) {
+  require first.machines == second.machines, first.events.size == second.events.size
+  require every index, event in first.events {
+    event.machine == second.events[index].machine
+      and event.entry.action == second.events[index].entry.action
+  }
+
+  claim first.trace() == second.trace()
+  claim if (History.of(first, assumed) succeeds) and (History.of(second, assumed) succeeds) {
+    identical(History.of(first, assumed).causes, History.of(second, assumed).causes)
+  }
+}
+
 fn Causes.of(trace: Trace, assumed: Delivery) -> Causes {
   pairing = Pairing.of(trace, assumed)
 
