@@ -84,12 +84,48 @@ fn Pairing.pair(edit self, pool_index: Size, pool: Pool) {
 // For each count of receipts, from 0, how many of the first sends they're sure to have taken. If
 // the first three receipts can only reach three sends, those are taken, whichever way round.
 fn used_up(reaches: [Size]) -> List<Size> {
+  claim result.size == reaches.size + 1
+  claim every count, taken in result {
+    taken <= count and (taken == 0 or reaches[taken - 1] == taken)
+  }
+
   var used: List<Size> = [0]
   for index, count in reaches {
     used.push(if count == index + 1 { count } else { used[index] })
   }
 
   used
+}
+
+// Take any explanation of an exclusive pool, where receipt i comes from send `chosen[i]`. No
+// receipt's send is one that we rule out as used up, and each that we call delivered was received.
+pub proof fn used_up_is_safe(reaches: [Size], chosen: [Size]) {
+  require chosen.size == reaches.size, chosen.all_distinct(send => send)
+  require reaches.is_sorted(), every index, send in chosen { send < reaches[index] }
+  claim every index, send in chosen { used_up(reaches)[index] <= send }
+  claim every send in 0..used_up(reaches)[reaches.size] { chosen.has(send) }
+
+  spec used = used_up(reaches)
+  prove every count in 0..used.size { first_take_first(chosen, used[count]) } by {
+    fill_up(reaches, chosen, used[count])
+  }
+}
+
+// Whether the first `count` receipts take all of the first `count` sends, and leave none for
+// others.
+spec fn first_take_first(chosen: [Size], count: Int) -> Bool {
+  (every send in 0..count { chosen.has(send) }) and every index, send in chosen {
+    if index >= count { send >= count }
+  }
+}
+
+proof fn fill_up(reaches: [Size], chosen: [Size], count: Int) {
+  require chosen.size == reaches.size, chosen.all_distinct(send => send)
+  require reaches.is_sorted(), every index, send in chosen { send < reaches[index] }
+  require 0 <= count <= reaches.size, count == 0 or reaches[count - 1] == count
+  claim first_take_first(chosen, count)
+
+  pigeonhole_in_range(chosen[..count], send => send, 0, count)
 }
 
 pub fn Pairing.fate(self, send: Size) -> Fate { @fates.get(send) else panic("only a send has one") }

@@ -69,7 +69,24 @@ pub fn Precedence.precedes(self, first: Size, second: Size) -> Bool {
 
 // Given some of one machine's events in order, returns how many don't have to follow `event`.
 pub fn Precedence.count_not_after(self, events: [Size], event: Size) -> Size {
-  events.partition_point(other => not @precedes(event, other))
+  claim if is_one_machine_in_order(@order, events) {
+    every index, other in events { (index < result) == not leads_to(@order, event, other) }
+  }
+
+  proof later_events_follow(@order, events, event)
+  count = events.partition_point(other => not @precedes(event, other))
+  prove if count < events.size { leads_to(@order, event, events[count]) }
+  prove if count > 0 { not leads_to(@order, event, events[count - 1]) }
+  count
+}
+
+spec fn is_one_machine_in_order(order: Schedule, events: [Size]) -> Bool {
+  (every event in events { event < order.nodes.size }) and every later in 0..events.size {
+    every earlier in 0..later {
+      events[earlier] < events[later]
+        and order.nodes[events[earlier]].machine == order.nodes[events[later]].machine
+    }
+  }
 }
 
 pub fn union(first: [Int], second: [Int]) -> Frontier {
@@ -103,4 +120,33 @@ proof fn own_machine_leads_to(order: Schedule, to: Int) {
   decreases to
 
   if to > 0 { own_machine_leads_to(order, to - 1) }
+}
+
+proof fn leads_on(order: Schedule, from: Int, through: Int, to: Int) {
+  require 0 <= through <= to < order.nodes.size
+  require order.nodes[through].machine == order.nodes[to].machine
+  claim if leads_to(order, from, through) { leads_to(order, from, to) }
+  decreases to
+
+  if through < to { leads_on(order, from, through, to - 1) }
+}
+
+proof fn later_events_follow(order: Schedule, events: [Size], from: Int) {
+  claim if is_one_machine_in_order(order, events) {
+    every later in 0..events.size {
+      every earlier in 0..later {
+        if leads_to(order, from, events[earlier]) { leads_to(order, from, events[later]) }
+      }
+    }
+  }
+
+  if is_one_machine_in_order(order, events) {
+    prove every later in 0..events.size {
+      every earlier in 0..later {
+        if leads_to(order, from, events[earlier]) { leads_to(order, from, events[later]) }
+      }
+    } by {
+      leads_on(order, from, events[earlier], events[later])
+    }
+  }
 }
