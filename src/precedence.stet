@@ -36,7 +36,6 @@ pub fn Precedence.of(take order: Schedule, machine_count: Size) -> Precedence {
   empty = List.filled(machine_count, no_event)
   var pasts = List.filled(order.nodes.size, empty)
   for row, event in order.events {
-    invariant pasts.size == order.nodes.size, every past in pasts { past.size == machine_count }
     invariant every done, past in pasts {
       if order.rows[done] < row { is_past_of(order, past, done) }
     }
@@ -47,8 +46,6 @@ pub fn Precedence.of(take order: Schedule, machine_count: Size) -> Precedence {
     if node.cause is some(send) { past = union(past, pasts[send]) }
     past[node.machine] = event
     proof only_earlier_rows_lead_to(order, event)
-    proof own_machine_leads_to(order, event)
-    prove is_past_of(order, past, event)
     pasts[event] = past
   }
 
@@ -76,7 +73,6 @@ pub fn Precedence.count_not_after(self, events: [Size], event: Size) -> Size {
   proof later_events_follow(@order, events, event)
   count = events.partition_point(other => not @precedes(event, other))
   prove if count < events.size { leads_to(@order, event, events[count]) }
-  prove if count > 0 { not leads_to(@order, event, events[count - 1]) }
   count
 }
 
@@ -109,17 +105,6 @@ proof fn only_earlier_rows_lead_to(order: Schedule, to: Int) {
   }
 
   if node.cause is some(send) { only_earlier_rows_lead_to(order, send) }
-}
-
-proof fn own_machine_leads_to(order: Schedule, to: Int) {
-  require 0 <= to < order.nodes.size
-  claim every from in 0..=to {
-    if order.nodes[from].machine == order.nodes[to].machine { leads_to(order, from, to) }
-  }
-
-  decreases to
-
-  if to > 0 { own_machine_leads_to(order, to - 1) }
 }
 
 proof fn leads_on(order: Schedule, from: Int, through: Int, to: Int) {

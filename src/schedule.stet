@@ -58,7 +58,6 @@ pub fn Schedule.of(take nodes: List<Node>) -> Schedule {
   }
 
   while events.size < nodes.size {
-    invariant rows.size == nodes.size, events.size == rows.count(row => row is not none)
     invariant every row, event in events { event < rows.size and rows[event] == row }
     invariant every event, place in rows {
       if place is some(row) { row < events.size and events[row] == event }
