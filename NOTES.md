@@ -13,3 +13,15 @@
 5. Timestamps never decide what caused what: setting any clock differently changes no order, pairing or shading.
 6. Selecting an event shades everything that could have influenced it, and nothing that must have come after it.
 7. One event is said to come before another only if that's so however the ambiguous receipts are paired.
+
+## Other rules
+- A log's order is the order of its lines, even where its clock went back.
+- Only the chosen payment's lines count, so no cause is traced through another payment's messages. Every line still has to be well formed.
+- Logs are taken to be complete unless they show otherwise. "Lost" means that no receipt in the receiver's log could be that attempt's, so a log that was cut short makes a late message look lost.
+- A machine that's mentioned but has no log gets a dashed lane, and nothing sent to it is called lost.
+- If attempts' numbers show that the sender's log is missing one, a receipt with no number may be from the missing send. It then proves nothing about order.
+- A receipt whose send may not be logged could have been influenced by any event that doesn't have to follow it.
+- Logs that no pairing explains, such as a reply received before its request was sent, are refused, with the lines that conflict.
+- A machine can't send a message to itself.
+- An ambiguous receipt has a dashed arrow from each attempt that it could be, with two exceptions. With more than six, only the first and last are drawn. When retries cross, an attempt that's lower on the page than the receipt has no arrow to it. The receipt's text and shading still cover them all.
+- `--out` never overwrites one of the logs.
