@@ -80,7 +80,12 @@ fn world_of(trace: Trace, sources: Map<Int, Int?>) -> World? {
 }
 
 // What may go wrong in a random run, beyond lost and overtaken messages.
-pub data Faults { repeats: Bool = false, drops_lines: Bool = false, invents_receipts: Bool = false }
+pub data Faults {
+  repeats: Bool = false,
+  drops_lines: Bool = false,
+  invents_receipts: Bool = false,
+  withholds_log: Bool = false,
+}
 
 const names: List<Text> = ["a", "b", "c", "d"]
 
@@ -113,7 +118,8 @@ pub fn random_trace(seed: u64, moves: Size, faults: Faults) -> Trace {
     }
   }
 
+  given = if faults.withholds_log { machines.size - 1 } else { machines.size }
   var steps = List<Step>()
-  for machine, log in logs { steps.append(log.map(action => Step { machine, action })) }
-  Trace { machines, steps }
+  for machine, log in logs[..given] { steps.append(log.map(action => Step { machine, action })) }
+  Trace { machines: machines[..given], steps }
 }

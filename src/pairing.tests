@@ -92,6 +92,8 @@ fn expect_same_as_model(trace: Trace, assumed: Delivery) {
     }
 
     match step.action {
+      :send(message, _) if not trace.machines.has(message.to) =>
+        expect pairing.fate(event) == :unobserved
       :send(_, _) => expect pairing.fate(event) == fate_in(worlds, event)
       :receive(_, _) => {
         sources = Set.of(worlds.map(world => world.sources[event])).keys()
