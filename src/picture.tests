@@ -1,0 +1,63 @@
+// Reads a finished SVG back, so that tests can check what a viewer sees and not what was meant.
+import ./chart
+import ./history { History }
+import ./layout { Point }
+
+pub data Lane { name: Text, x: Int }
+
+// `tip` is where the head is drawn, and `heading` is how far it's turned from pointing right.
+pub data DrawnArrow { kind: Text, from: Point, to: Point, tip: Point, heading: F64 }
+
+// `points` has each event's place, which is found by its row's label and its machine's lane.
+pub data Picture { svg: Text, lanes: List<Lane>, points: List<Point>, arrows: List<DrawnArrow> }
+
+pub fn Picture.of(history: History, selected: Size? = none) -> Picture {
+  svg = chart.svg(history, selected)
+  lanes = pieces(svg, `<path class="lane`).map(lane => Lane {
+    name: between(between(lane, `<text class="machine"`, "<"), ">", "<"),
+    x: number(lane, `d="M`),
+  })
+
+  rows = pieces(svg, `<rect class="row"`)
+  expect rows.size == history.logs.events.size
+  points = List.filled_by(rows.size, event => {
+    row = rows.first_where(row => between(row, "<title>", "\n") == history.logs.label(event))
+      else panic("every event has a row")
+    y = number(row, ` y="`) + number(row, ` height="`) / 2
+    Point { x: lanes[history.logs.events[event].machine].x, y }
+  })
+
+  // The legend's arrows come before the lanes.
+  diagram = svg.cut_text(`<path class="lane`).1 else panic("there's a lane")
+  Picture { svg, lanes, points, arrows: pieces(diagram, `<g class="arrow `).map(read_arrow) }
+}
+
+fn read_arrow(markup: Text) -> DrawnArrow {
+  tip = between(markup, "translate(", ")")
+  DrawnArrow {
+    kind: markup.cut('"').0,
+    from: Point { x: number(markup, `x1="`), y: number(markup, `y1="`) },
+    to: Point { x: number(markup, `x2="`), y: number(markup, `y2="`) },
+    tip: Point { x: number(tip, ""), y: number(tip, " ") },
+    heading: between(markup, "rotate(", ")").to_float() else panic("an angle is a number"),
+  }
+}
+
+pub fn Picture.event_at(self, point: Point) -> Size? { @points.find(point).map(at => Size(at)) }
+
+// The text after each `start`, up to the next.
+fn pieces(text: Str, start: Str) -> List<Text> {
+  copy text.split_text(start).map(piece => Text(piece))[1..]
+}
+
+// The text after the first `start`, up to the next `end` if there is one.
+fn between(text: Str, start: Str, end: Str) -> Text {
+  (text.cut_text(start).1 else panic("expected {start}")).cut_text(end).0
+}
+
+const digits = ascii_set("-0123456789")
+
+fn number(text: Str, start: Str) -> Int {
+  rest = text.cut_text(start).1 else panic("expected {start}")
+  rest[..rest.skip(0, digits)].to_int() else panic("expected a number after {start}")
+}
