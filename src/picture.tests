@@ -45,6 +45,58 @@ fn read_arrow(markup: Text) -> DrawnArrow {
 
 pub fn Picture.event_at(self, point: Point) -> Size? { @points.find(point).map(at => Size(at)) }
 
+// The shade that's shown when the chart opens.
+pub fn Picture.initial_shade(self) -> Text { between(@svg, `<g class="initial">`, "</g>\n") }
+
+// The shade that's shown while this event's row has the focus. It follows that row.
+pub fn Picture.shade_of(self, event: Size) -> Text {
+  row = pieces(@svg, `<rect class="row"`)
+      .first_where(row => number(row, ` y="`) + number(row, ` height="`) / 2 == @points[event].y)
+    else panic("every event has a row")
+  between(row, `<g class="shade" display="none">`, "</g>\n")
+}
+
+// The event that a shade has its ring around.
+pub fn Picture.ringed(self, shade: Str) -> Size? {
+  @event_at(Point { x: number(shade, `cx="`), y: number(shade, `cy="`) })
+}
+
+// The color that a shade leaves at a point, where later regions are painted over earlier ones.
+pub fn Picture.color_at(self, shade: Str, at: Point) -> Text? {
+  region =
+    try pieces(shade, "<g ").last_where(each => is_in_outline(each, at) or @is_in_band(each, at))
+  between(region, "fill='", "'")
+}
+
+// A point is inside a polygon if an odd number of its edges pass below that point.
+fn is_in_outline(region: Str, at: Point) -> Bool {
+  corners = between(region, "points='", "'")
+    .split(' ')
+    .map(corner => Point { x: number(corner, ""), y: number(corner, ",") })
+  var is_inside = false
+  for index, a in corners {
+    b = corners[(index + 1) % corners.size]
+    if (a.x <= at.x) != (b.x <= at.x) and a.y + (b.y - a.y) * (at.x - a.x) / (b.x - a.x) > at.y {
+      is_inside = not is_inside
+    }
+  }
+
+  is_inside
+}
+
+// Each nested svg shows as much of a path of rectangles as fits in it.
+fn Picture.is_in_band(self, region: Str, at: Point) -> Bool {
+  pieces(region, "<svg ").any(clip => {
+    path = between(@svg, "<path id='{between(clip, "href='#", "'")}' d='", "'")
+    at.x < number(clip, "width='")
+      and at.y < number(clip, "height='")
+      and pieces(path, "M").any(band => {
+        top = number(band, " ")
+        number(band, "") <= at.x < number(band, "H") and top <= at.y < top + number(band, "v")
+      })
+  })
+}
+
 // The text after each `start`, up to the next.
 fn pieces(text: Str, start: Str) -> List<Text> {
   copy text.split_text(start).map(piece => Text(piece))[1..]

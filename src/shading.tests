@@ -1,5 +1,7 @@
 import ./influence { Bearing }
+import ./layout { Point }
 import ./model { Faults }
+import ./picture { Picture }
 import ./samples { history_of }
 
 // Whether the outline of the region with this class passes below the event, on its lane.
@@ -30,4 +32,38 @@ test "a shade covers just the events that bear on its own" (seed: u64, faults: F
       expect seen == history.causes.influence.bearing(event, on)
     }
   }
+}
+
+table color(bearing: Bearing) -> Str? {
+  :itself or :certain => Shade.certain.color
+  :possible           => Shade.possible.color
+  :unrelated          => none
+}
+
+test "each event has its bearing's color, on its lane and behind its text" (
+  seed: u64,
+  faults: Faults,
+) {
+  history = history_of(model.random_trace(seed, 12, faults)) else return
+  picture = Picture.of(history)
+  text_x = Layout.of(history).table_x()
+  for on in history.causes.order.events {
+    shade = picture.shade_of(on)
+    expect picture.ringed(shade) == on
+    for event, at in picture.points {
+      expected = color(history.causes.influence.bearing(event, on))
+      (top, bottom) = (at.y - half_row, at.y + half_row - 1)
+      for point in [at, Point { x: text_x, y: top }, Point { x: text_x + 400, y: bottom }] {
+        expect picture.color_at(shade, point) == expected
+      }
+    }
+  }
+}
+
+test "the chart opens with the selected event's shade" (seed: u64, faults: Faults, pick: u8) {
+  history = history_of(model.random_trace(seed, 12, faults)) else return
+  if history.logs.events.is_empty() { return }
+  selected = Int(pick) % history.logs.events.size
+  picture = Picture.of(history, selected)
+  expect picture.initial_shade() == picture.shade_of(selected)
 }
