@@ -32,12 +32,31 @@ test "retries that cross don't make an event's future influence it" {
   expect bearings(texts, 1) == [:certain, :itself, :unrelated, :certain, :possible, :possible]
 }
 
+test "machines that no message connects don't bear on each other, however many there are" {
+  texts = ["a: send m to b", "b: recv m from a", "c: send m to d", "d: recv m from c", "e: note"]
+  expect bearings(texts, 1) == [:certain, :itself, :unrelated, :unrelated, :unrelated]
+}
+
+test "a possible influence is passed on, even from a retry that's scheduled later" {
+  texts = [
+    "d: recv m from c",
+    "c: recv m from b; send m to d",
+    "b: send m to c; recv m from a; send m to c; note",
+    "a: send m to b; send m to b; note",
+  ]
+
+  found = bearings(texts, 0)
+  expect found[3..7] == [:certain, :possible, :possible, :unrelated]
+  expect found[7..] == [:possible, :possible, :unrelated]
+}
+
 test "covers all that leads to an event in any explanation" (seed: u32, faults: Faults) {
   for run in 0..10 {
     trace = model.random_trace(u64(seed) * 10 + u64(run), 12, faults)
     pairing = Pairing.of(trace, :at_most_once) catch _ { continue }
     influence = Influence.of(trace, pairing)
     worlds = model.worlds(trace, pairing.delivery is :repeatable)
+    chains = model.chains(trace, worlds)
     is_complete = worlds.all(world => not world.sources.values().has(none))
     for on in 0..trace.steps.size {
       for event in 0..trace.steps.size {
@@ -53,7 +72,7 @@ test "covers all that leads to an event in any explanation" (seed: u32, faults: 
         } else if is_complete and trace.machines.size == 2 {
           expect bearing == :unrelated  // With two machines, no chain needs two messages.
         } else {
-          expect bearing is :possible | :unrelated
+          expect bearing == if ((chains[on] >> event) & 1) == 1 { :possible } else { :unrelated }
         }
       }
     }

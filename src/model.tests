@@ -79,6 +79,34 @@ fn world_of(trace: Trace, sources: Map<Int, Int?>) -> World? {
   World { sources, before }
 }
 
+// For each event, a bit for every event from which a chain of possible messages leads to it. Each
+// message may be from a different world, but none brings its receipt's own consequences, and one
+// that isn't logged may bring anything else.
+pub fn chains(trace: Trace, worlds: [World]) -> List<u64> {
+  count = trace.steps.size
+  var reached = List.filled_by(count, event => u64(1) << event)
+  for _ in 0..count {
+    for event, step in trace.steps {
+      if event > 0 and trace.steps[event - 1].machine == step.machine {
+        reached[event] |= reached[event - 1]
+      }
+
+      if step.action is not :receive(_, _) { continue }
+      var consequences = u64(0)
+      for other in 0..count {
+        if worlds.all(world => world.leads(event, other)) { consequences |= u64(1) << other }
+      }
+
+      for world in worlds {
+        brought = if world.sources[event] is some(send) { reached[send] } else { u64.max_value() }
+        reached[event] |= brought & ~consequences
+      }
+    }
+  }
+
+  reached
+}
+
 // What may go wrong in a random run, beyond lost and overtaken messages.
 pub data Faults {
   repeats: Bool = false,
