@@ -8,6 +8,22 @@ pub data Node { machine: Size, cause: Size? = none, preferred: Size? = none }
 // that receipt's machine, and the last one's comes after the first.
 pub data Deadlock { receipts: List<Size> }
 
+pub spec fn Deadlock.is_circle_of(self, nodes: [Node]) -> Bool {
+  @receipts.size > 0
+    and waits_for(nodes, @receipts[@receipts.size - 1], @receipts[0])
+    and every index in 1..@receipts.size {
+      waits_for(nodes, @receipts[index - 1], @receipts[index])
+    }
+}
+
+// Whether the receipt's cause is on the other event's machine, and isn't before that event.
+pub spec fn waits_for(nodes: [Node], receipt: Size, other: Size) -> Bool {
+  receipt < nodes.size
+    and nodes[receipt].cause is some(send)
+    and other <= send < nodes.size
+    and nodes[other].machine == nodes[send].machine
+}
+
 // `rows` has each event's position in the order, and `events` has the event at each position.
 pub type Schedule {
   pub readonly nodes: List<Node>,
@@ -48,6 +64,7 @@ pub fn previous(nodes: [Node], event: Size) -> Size? {
 pub fn Schedule.of(take nodes: List<Node>) -> Schedule {
   require nodes.map(node => node.machine).is_sorted()
   claim if succeeds { result.nodes == old nodes }
+  claim if fails deadlock { deadlock.is_circle_of(old nodes) }
 
   var rows: List<Size?> = List.filled(nodes.size, none), events = List<Size>()
 
@@ -73,6 +90,10 @@ pub fn Schedule.of(take nodes: List<Node>) -> Schedule {
 
     invariant every receipt, node in nodes {
       if node.cause is some(send) and rows[receipt] is some(row) { is_above(rows, send, row) }
+    }
+
+    invariant every head in heads {
+      head < nodes.size and rows[head] is none and not is_waiting(rows, previous(nodes, head))
     }
 
     ready = heads.filter(event => is_ready(nodes, rows, event))
@@ -109,12 +130,31 @@ fn urgency(nodes: [Node], rows: [Size?], event: Size, last: Size?) -> (Bool, Boo
 
 // Every head is a receipt that waits for another machine, so following them has to come back round.
 fn find_deadlock(nodes: [Node], heads: [Size]) -> Deadlock {
+  claim if are_stuck(nodes, heads) { result.is_circle_of(nodes) }
+
   var path = List<Size>(), receipt = heads.min() else panic("an event is left")
   loop {
+    invariant heads.has(receipt)
+    invariant if are_stuck(nodes, heads) {
+      (path.size == 0 or waits_for(nodes, path[path.size - 1], receipt))
+        and every index in 1..path.size { waits_for(nodes, path[index - 1], path[index]) }
+    }
+
     if path.find(receipt) is some(start) { return Deadlock { receipts: path[start..] } }
     path.push(receipt)
     send = nodes[receipt].cause else panic("only a receipt can be stuck")
     receipt = heads.first_where(head => nodes[head].machine == nodes[send].machine)
       else panic("the sender hasn't finished")
+  }
+}
+
+// Whether no machine has got as far as any send that a head waits for.
+spec fn are_stuck(nodes: [Node], heads: [Size]) -> Bool {
+  every receipt in heads {
+    receipt < nodes.size and every head in heads {
+      if nodes[receipt].cause is some(send) and send < nodes.size and head < nodes.size {
+        nodes[head].machine != nodes[send].machine or head <= send
+      }
+    }
   }
 }

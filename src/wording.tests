@@ -1,3 +1,4 @@
+import random
 import ./samples { logs_of }
 
 fn verdicts(texts: [Str]) -> List<Text> {
@@ -18,4 +19,39 @@ test "an ambiguous receipt names its attempts" {
   )
 
   expect verdicts(["b: recv m from a", "a: {sender}"])[0] == verdict
+}
+
+fn refusal(texts: [Str]) -> Text? {
+  logs = logs_of(texts)
+  _ = History.of(logs, :at_most_once) catch deadlock { return contradiction(logs, deadlock) }
+  none
+}
+
+test "a contradiction among three machines links each receipt to its own sender's" {
+  texts = [
+    "a: recv m from b; send m to c",
+    "b: note; recv m from c; send m to a",
+    "c: note; note; recv m from a; send m to b",
+  ]
+
+  expect refusal(texts)
+    == "the logs contradict each other: "
+      + "a:1 receives what is only sent after b:2, and b:2 receives what is only sent after c:3, "
+      + "and c:3 receives what is only sent after a:1"
+}
+
+test "a circle of any size is told link by link, in any order of logs" (seed: u64) {
+  var rng = random.new(seed)
+  count = 2 + rng.below(6)
+  var texts = List.filled_by(count, at => {
+    "m{at}: recv x from m{(at + 1) % count}; send x to m{(at + count - 1) % count}"
+  })
+
+  texts.push("bystander: send x to m0")
+  rng.shuffle(edit texts)
+  message = refusal(texts.map(text => text[..])) else panic("every machine waits for another")
+  expect message.count(" receives ") == count
+  for at in 0..count {
+    expect message.contains("m{at}:1 receives what is only sent after m{(at + 1) % count}:1")
+  }
 }
