@@ -16,7 +16,8 @@ pub fn History.of(take logs: Logs, assumed: Delivery) -> History {
   History { causes: Causes.of(logs.trace(), assumed), logs }
 }
 
-// Timestamps are never evidence: logs that differ only in those have the same causes.
+// Timestamps are never evidence: logs that differ only in those have the same causes, or are
+// refused for the same lines.
 pub proof fn clocks_change_nothing(first: Logs, second: Logs, assumed: Delivery) {
   require first.machines == second.machines, first.events.size == second.events.size
   require every index, event in first.events {
@@ -25,9 +26,11 @@ pub proof fn clocks_change_nothing(first: Logs, second: Logs, assumed: Delivery)
   }
 
   claim first.trace() == second.trace()
-  claim if (History.of(first, assumed) succeeds) and (History.of(second, assumed) succeeds) {
-    identical(History.of(first, assumed).causes, History.of(second, assumed).causes)
+  claim if History.of(first, assumed) returns history {
+    History.of(second, assumed) returns other and identical(history.causes, other.causes)
   }
+
+  claim if History.of(first, assumed) fails deadlock { History.of(second, assumed) fails deadlock }
 }
 
 fn Causes.of(trace: Trace, assumed: Delivery) -> Causes {

@@ -1,6 +1,7 @@
 import time
 import ./model { Faults }
-import ./samples { history_of }
+import ./picture { Picture }
+import ./samples { history_of, written_and_read }
 
 test "setting the clocks at random changes no cause" (seed: u64, faults: Faults, times: [u32; 20]) {
   history = history_of(model.random_trace(seed, 20, faults)) else return
@@ -10,4 +11,31 @@ test "setting the clocks at random changes no cause" (seed: u64, faults: Faults,
   }
 
   expect History.of(logs, :at_most_once).causes == history.causes
+}
+
+// The proof starts from parsed logs and stops at the causes. This runs from the text to the
+// picture.
+test "logs with other clocks give the same picture or refusal" (
+  seed: u64,
+  faults: Faults,
+  clocks: u64,
+) {
+  trace = model.random_trace(seed, 14, faults)
+  if trace.steps.is_empty() { return }
+  (first, second) = (written_and_read(trace, clocks), written_and_read(trace, clocks +% 1))
+  expect first.trace() == trace and second.trace() == trace
+
+  history = History.of(first, :at_most_once) catch deadlock {
+    expect History.of(second, :at_most_once) fails deadlock
+    return
+  }
+
+  (picture, other) = (Picture.of(history), Picture.of(History.of(second, :at_most_once)))
+  expect picture.points == other.points and picture.arrows == other.arrows
+  for on in history.causes.order.events {
+    (shade, other_shade) = (picture.shade_of(on), other.shade_of(on))
+    for at in picture.points {
+      expect picture.color_at(shade, at) == other.color_at(other_shade, at)
+    }
+  }
 }

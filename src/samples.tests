@@ -1,4 +1,5 @@
 // Builds logs for the tests.
+import random
 import time
 import ./history { History }
 import ./logs { Entry, Event, Log, Logs, Payment }
@@ -33,4 +34,25 @@ pub fn history_of(trace: Trace) -> History? {
 
   logs = Logs { payment: "P1", machines: trace.machines, events }
   History.of(logs, :at_most_once) catch _ { return none }
+}
+
+// Writes each machine's log, stamps its lines at random, and reads them all back.
+pub fn written_and_read(trace: Trace, clock_seed: u64) -> Logs {
+  var rng = random.new(clock_seed), payment = Payment.unknown
+  var readers = trace.machines.map(machine => logs.Reader.new(machine))
+  for step in trace.steps {
+    deed: Text = match step.action {
+      :send(message, attempt) => "send {message.name} to {message.to} attempt={attempt}"
+      :receive(message, some(attempt)) =>
+        "recv {message.name} from {message.from} attempt={attempt}"
+      :receive(message, none) => "recv {message.name} from {message.from}"
+      :note => "note"
+    }
+
+    // Half of the stamps are within a few seconds of each other, so that some tie.
+    stamp = Moment.from_seconds(rng.below(if rng.below(2) == 0 { 3 } else { 200_000_000_000 }))
+    readers[step.machine].add_line("{stamp} P1 {deed}", edit payment)
+  }
+
+  logs.combine(readers.map(reader => reader.finish()), payment)
 }
