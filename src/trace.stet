@@ -26,3 +26,27 @@ pub data Step { machine: Size, action: Action }
 // The steps are grouped by machine, each machine's in the order of its log. Throughout the program,
 // an event is identified by its index in this list.
 pub data Trace { machines: List<Text>, steps: List<Step> }
+
+pub spec fn Action.is_send_of(self, message: Message) -> Bool {
+  self is :send(other, _) and other == message
+}
+
+pub spec fn Trace.is_receipt(self, event: Int) -> Bool {
+  0 <= event < @steps.size and @steps[event].action is :receive(_, _)
+}
+
+// A message is sent by just one machine, with rising attempts' numbers, and received by just one.
+pub spec fn Trace.is_well_formed(self) -> Bool {
+  every later in 0..@steps.size {
+    every earlier in 0..later { can_follow(@steps[earlier], @steps[later]) }
+  }
+}
+
+pub spec fn can_follow(earlier: Step, later: Step) -> Bool {
+  match (earlier.action, later.action) {
+    (:send(first, low), :send(second, high)) if first == second =>
+      earlier.machine == later.machine and low < high
+    (:receive(first, _), :receive(second, _)) if first == second => earlier.machine == later.machine
+    else => true
+  }
+}

@@ -1,0 +1,93 @@
+// What could really have happened, given the logs. The claims about the program's answers are
+// stated in these terms, which use none of the code that finds those answers.
+import ./pools { Delivery }
+import ./trace { Attempt, Message, Trace }
+
+// One way that things could have gone. `times` has each event's true time, which no log tells us.
+// `sources` has the send that each receipt came from, or none if that send isn't logged.
+pub spec data Run { times: List<Size>, sources: List<Size?> }
+
+pub spec fn Run.explains(self, trace: Trace, delivery: Delivery) -> Bool {
+  @times.size == trace.steps.size
+    and @sources.size == trace.steps.size
+    and @keeps_log_order(trace)
+    and @has_real_sources(trace)
+    and (delivery is :repeatable or @has_no_repeats(trace))
+}
+
+pub spec fn Run.keeps_log_order(self, trace: Trace) -> Bool {
+  require @times.size == trace.steps.size
+
+  every later in 0..@times.size {
+    every earlier in 0..later {
+      if trace.steps[earlier].machine == trace.steps[later].machine {
+        @times[earlier] < @times[later]
+      }
+    }
+  }
+}
+
+// Each receipt comes from an earlier send that matches it, or from one that the logs show they
+// lack.
+pub spec fn Run.has_real_sources(self, trace: Trace) -> Bool {
+  require @times.size == trace.steps.size, @sources.size == trace.steps.size
+
+  every event, source in @sources {
+    match source {
+      some(send) => matches(trace, send, event) and @times[send] < @times[event]
+      none => not trace.is_receipt(event) or lacks_send(trace, event)
+    }
+  }
+}
+
+// No two receipts come from one send, or name one attempt.
+pub spec fn Run.has_no_repeats(self, trace: Trace) -> Bool {
+  require @sources.size == trace.steps.size
+
+  every later in 0..@sources.size {
+    every earlier in 0..later {
+      (@sources[later] is none or @sources[earlier] != @sources[later])
+        and not (names_attempt(trace, later) and reads_alike(trace, earlier, later))
+    }
+  }
+}
+
+// Whether two receipts are of one message, and name the same attempt or none.
+pub spec fn reads_alike(trace: Trace, first: Int, second: Int) -> Bool {
+  trace.is_receipt(first)
+    and trace.is_receipt(second)
+    and trace.steps[first].action == trace.steps[second].action
+}
+
+pub spec fn names_attempt(trace: Trace, receipt: Int) -> Bool {
+  0 <= receipt < trace.steps.size and trace.steps[receipt].action is :receive(_, some(_))
+}
+
+// Whether the send is of the receipt's message, and is the attempt that it names, if it names one.
+pub spec fn matches(trace: Trace, send: Int, receipt: Int) -> Bool {
+  0 <= send < trace.steps.size
+    and 0 <= receipt < trace.steps.size
+    and trace.steps[send].action is :send(sent, attempt)
+    and trace.steps[receipt].action is :receive(received, named)
+    and sent == received
+    and (named is none or named == attempt)
+}
+
+// Whether the logs show that a send is missing which could be this receipt's. Either none matches
+// it, or it names no attempt and some line has an attempt's number that's above the count of sends.
+pub spec fn lacks_send(trace: Trace, receipt: Int) -> Bool {
+  require trace.is_receipt(receipt)
+
+  (every send in 0..trace.steps.size { not matches(trace, send, receipt) })
+    or (trace.steps[receipt].action is :receive(message, none) and skips_attempts(trace, message))
+}
+
+pub spec fn skips_attempts(trace: Trace, message: Message) -> Bool {
+  count = trace.steps.count(step => step.action.is_send_of(message))
+  any step in trace.steps {
+    match step.action {
+      :send(other, attempt) | :receive(other, some(attempt)) => other == message and attempt > count
+      else => false
+    }
+  }
+}
