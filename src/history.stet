@@ -3,16 +3,24 @@ import ./influence { Influence }
 import ./logs { Logs }
 import ./pairing { Pairing }
 import ./pools { Delivery }
+import ./runs { can_be_explained }
 import ./schedule { Schedule }
 import ./trace { Action, Attempt, Trace }
 
 // `order` is the order in which the events are shown.
 pub data Causes { pairing: Pairing, influence: Influence, order: Schedule }
 
+pub spec fn Causes.are_of(self, trace: Trace) -> Bool { @pairing.is_of(trace) }
+
 pub data History { logs: Logs, causes: Causes }
 
 // Fails with a Deadlock if the logs contradict each other.
 pub fn History.of(take logs: Logs, assumed: Delivery) -> History {
+  spec trace = (old logs).trace()
+  claim if succeeds { result.logs == old logs }
+  claim if succeeds and trace.is_well_formed() { result.causes.are_of(trace) }
+  claim if fails and trace.is_well_formed() { not can_be_explained(trace, :repeatable) }
+
   History { causes: Causes.of(logs.trace(), assumed), logs }
 }
 
@@ -34,6 +42,9 @@ pub proof fn clocks_change_nothing(first: Logs, second: Logs, assumed: Delivery)
 }
 
 fn Causes.of(trace: Trace, assumed: Delivery) -> Causes {
+  claim if succeeds and trace.is_well_formed() { result.are_of(trace) }
+  claim if fails and trace.is_well_formed() { not can_be_explained(trace, :repeatable) }
+
   pairing = Pairing.of(trace, assumed)
 
   // An arrow can only be drawn from a send above it, so a receipt waits for all its candidates.

@@ -1,8 +1,11 @@
 // Pairs receipts with sends. An *explanation* gives each receipt a send from its pool, such that no
 // event causes itself. This module finds what's true in all explanations, and what's true in some.
-import ./pools { Delivery, Pool }
-import ./precedence { Precedence }
-import ./schedule { Deadlock, Node, Schedule }
+part proofs/causes
+
+import ./pools { Delivery, Pool, are_right, is_pooled }
+import ./precedence { Precedence, leads_to }
+import ./runs { Run, can_be_explained, must_precede }
+import ./schedule { Deadlock, Node, Schedule, is_timing }
 import ./trace { Trace }
 
 pub type Fate =
@@ -23,9 +26,20 @@ pub type Pairing {
   fates: Map<Size, Fate> = Map(),
 }
 
+pub spec fn Pairing.is_of(self, trace: Trace) -> Bool {
+  trace.is_well_formed()
+    and are_right(@pools, trace, @delivery)
+    and are_nodes_of(@precedence.order.nodes, trace, @pools)
+}
+
 // If the logs can't be explained by single deliveries, this allows repeated ones. It fails with a
 // Deadlock if they can't be explained at all.
 pub fn Pairing.of(trace: Trace, assumed: Delivery) -> Pairing {
+  claim if succeeds and trace.is_well_formed() { result.is_of(trace) }
+
+  // Logs are refused only if nothing explains them.
+  claim if fails and trace.is_well_formed() { not can_be_explained(trace, :repeatable) }
+
   if assumed is :at_most_once and Pairing.without_repeats(trace) is some(pairing) { return pairing }
 
   found = pools.of(trace, :repeatable) else panic("any number of receipts can be repeats")
@@ -33,14 +47,22 @@ pub fn Pairing.of(trace: Trace, assumed: Delivery) -> Pairing {
 }
 
 fn Pairing.without_repeats(trace: Trace) -> Pairing? {
+  claim if trace.is_well_formed() and result is some(pairing) { pairing.is_of(trace) }
+
   found = try pools.of(trace, :at_most_once)
   Pairing.from_pools(trace, found, :at_most_once) catch Deadlock { .. } { return none }
 }
 
 fn Pairing.from_pools(trace: Trace, found: [Pool], delivery: Delivery) -> Pairing {
-  var nodes = trace.steps.map(step => Node { machine: step.machine })
-  for pool in found {
-    for index, receipt in pool.receipts { nodes[receipt].cause = pool.cause(index) }
+  spec is_sound = trace.is_well_formed() and are_right(found, trace, delivery)
+  claim if succeeds and is_sound { result.is_of(trace) }
+  claim if fails and is_sound { not can_be_explained(trace, delivery) }
+
+  nodes = nodes_of(trace, found)
+  prove every deadlock: Deadlock {
+    if is_sound and deadlock.is_circle_of(nodes) { not can_be_explained(trace, delivery) }
+  } by {
+    circle_has_no_run(trace, delivery, found, nodes, deadlock)
   }
 
   precedence = Precedence.of(Schedule.of(nodes), trace.machines.size)
@@ -53,6 +75,35 @@ fn Pairing.from_pools(trace: Trace, found: [Pool], delivery: Delivery) -> Pairin
 
   for index, pool in found { pairing.pair(index, pool) }
   pairing
+}
+
+fn nodes_of(trace: Trace, found: [Pool]) -> List<Node> {
+  claim are_nodes_of(result, trace, found)
+
+  var nodes = trace.steps.map(step => Node { machine: step.machine })
+  for done, pool in found {
+    invariant nodes.size == trace.steps.size
+    invariant every event, node in nodes {
+      node.machine == trace.steps[event].machine
+        and (has_cause(found, event, node.cause)
+          or (node.cause is none and not is_pooled(found[..done], event)))
+    }
+
+    for index, receipt in pool.receipts {
+      invariant nodes.size == trace.steps.size
+      invariant every event, node in nodes {
+        node.machine == trace.steps[event].machine
+          and (has_cause(found, event, node.cause)
+            or (node.cause is none
+              and not is_pooled(found[..done], event)
+              and not pool.receipts[..index].has(event)))
+      }
+
+      nodes[receipt].cause = pool.cause(index)
+    }
+  }
+
+  nodes
 }
 
 fn Pairing.pair(edit self, pool_index: Size, pool: Pool) {

@@ -1,5 +1,5 @@
 // Works out what must have happened before what, with vector clocks.
-import ./schedule { Node, Schedule, previous }
+import ./schedule { Node, Schedule, is_timing, previous }
 
 // A set of events, given as the latest one on each machine, or `no_event`. A machine's earlier
 // events are in the set too.
@@ -105,6 +105,22 @@ proof fn only_earlier_rows_lead_to(order: Schedule, to: Int) {
   }
 
   if node.cause is some(send) { only_earlier_rows_lead_to(order, send) }
+}
+
+pub proof fn leads_forward_in_time(order: Schedule, times: [Size], from: Int, to: Int) {
+  require is_timing(order.nodes, times), leads_to(order, from, to)
+  claim 0 <= from < times.size, from == to or times[from] < times[to]
+  decreases order.rows[to]
+
+  if from != to {
+    if to > 0
+        and order.nodes[to - 1].machine == order.nodes[to].machine
+        and leads_to(order, from, to - 1) {
+      leads_forward_in_time(order, times, from, to - 1)
+    } else {
+      if order.nodes[to].cause is some(send) { leads_forward_in_time(order, times, from, send) }
+    }
+  }
 }
 
 proof fn leads_on(order: Schedule, from: Int, through: Int, to: Int) {

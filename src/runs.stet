@@ -15,6 +15,17 @@ pub spec fn Run.explains(self, trace: Trace, delivery: Delivery) -> Bool {
     and (delivery is :repeatable or @has_no_repeats(trace))
 }
 
+pub spec fn can_be_explained(trace: Trace, delivery: Delivery) -> Bool {
+  any run: Run { run.explains(trace, delivery) }
+}
+
+// Whether `first` happened before `second`, however the receipts are paired.
+pub spec fn must_precede(trace: Trace, delivery: Delivery, first: Int, second: Int) -> Bool {
+  0 <= first < trace.steps.size and 0 <= second < trace.steps.size and every run: Run {
+    if run.explains(trace, delivery) { run.times[first] < run.times[second] }
+  }
+}
+
 pub spec fn Run.keeps_log_order(self, trace: Trace) -> Bool {
   require @times.size == trace.steps.size
 
