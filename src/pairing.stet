@@ -1,10 +1,10 @@
 // Pairs receipts with sends. An *explanation* gives each receipt a send from its pool, such that no
 // event causes itself. This module finds what's true in all explanations, and what's true in some.
-part proofs/causes
+part proofs/causes, proofs/origins
 
 import ./pools { Delivery, Pool, are_right, is_pooled }
-import ./precedence { Precedence, leads_to }
-import ./runs { Run, can_be_explained, must_precede }
+import ./precedence { Precedence, is_one_machine_in_order, leads_to }
+import ./runs { Run, can_be_explained, must_arrive, must_precede }
 import ./schedule { Deadlock, Node, Schedule, is_timing }
 import ./trace { Trace }
 
@@ -26,10 +26,32 @@ pub type Pairing {
   fates: Map<Size, Fate> = Map(),
 }
 
+// What a pairing holds, for the proofs in rules.stet to build on.
 pub spec fn Pairing.is_of(self, trace: Trace) -> Bool {
   trace.is_well_formed()
     and are_right(@pools, trace, @delivery)
     and are_nodes_of(@precedence.order.nodes, trace, @pools)
+    and (every receipt in 0..trace.steps.size {
+      if trace.is_receipt(receipt) { @is_paired(receipt) }
+    })
+    and @has_real_deliveries(trace)
+}
+
+// The same as `candidates`, but with a value for any event.
+pub spec fn Pairing.sends_for(self, receipt: Int) -> [Size] {
+  origin = @origins.get(receipt) else return []
+  pool = @pools.get(origin.pool) else return []
+  if origin.first <= origin.end <= pool.sends.size {
+    pool.sends[origin.first..origin.end]
+  } else {
+    []
+  }
+}
+
+pub spec fn Pairing.is_open(self, receipt: Int) -> Bool {
+  @origins.get(receipt) is some(origin)
+    and @pools.get(origin.pool) is some(pool)
+    and pool.sharing is :open
 }
 
 // If the logs can't be explained by single deliveries, this allows repeated ones. It fails with a
@@ -66,14 +88,40 @@ fn Pairing.from_pools(trace: Trace, found: [Pool], delivery: Delivery) -> Pairin
   }
 
   precedence = Precedence.of(Schedule.of(nodes), trace.machines.size)
+  spec order = precedence.order
   var pairing = Pairing { delivery, precedence, pools: found }
   for event, step in trace.steps {
+    invariant pairing.delivery == delivery,
+      pairing.pools == found,
+      pairing.precedence.order == order
+    invariant every _, fate in pairing.fates { fate is not :delivered }
+
     if step.action is :send(message, _) {
       pairing.fates[event] = if trace.machines.has(message.to) { :lost } else { :unobserved }
     }
   }
 
-  for index, pool in found { pairing.pair(index, pool) }
+  for index, pool in found {
+    invariant pairing.delivery == delivery,
+      pairing.pools == found,
+      pairing.precedence.order == order
+    invariant if is_sound {
+      every done in found[..index] {
+        every receipt in done.receipts { pairing.is_paired(receipt) }
+      }
+    }
+
+    invariant if is_sound { pairing.has_real_deliveries(trace) }
+
+    spec before = pairing
+    proof if is_sound {
+      pool_is_in_order(trace, delivery, pool, pairing.precedence.order)
+    }
+
+    pairing.pair(index, pool)
+    proof if is_sound { deliveries_stay_real(trace, before, pairing, pool) }
+  }
+
   pairing
 }
 
@@ -107,12 +155,48 @@ fn nodes_of(trace: Trace, found: [Pool]) -> List<Node> {
 }
 
 fn Pairing.pair(edit self, pool_index: Size, pool: Pool) {
+  spec is_sound =
+    (old @pools).get(pool_index) == pool and is_in_order(pool, (old @precedence).order)
+  claim @delivery == old @delivery, @pools == old @pools, @precedence == old @precedence
+  claim if is_sound {
+    every receipt in pool.receipts { @is_paired(receipt) }
+  }
+
+  claim every receipt in 0..@precedence.order.nodes.size {
+    if is_sound and (old self).is_paired(receipt) { @is_paired(receipt) }
+  }
+
+  claim if is_sound {
+    every send, fate in @fates {
+      if fate is :delivered {
+        (old @fates).get(send) == :delivered or is_sure_to_arrive(@precedence.order, pool, send)
+      }
+    }
+  }
+
   // How many of the sends could have left before each receipt. The rest are consequences of it.
   reaches = pool.receipts.map(receipt => @precedence.count_not_after(pool.sends, receipt))
   last_reach = reaches.last() else return
+  prove if is_sound { are_reaches(@precedence.order, pool, reaches) }
+  proof if is_sound { reaches_rise(@precedence.order, pool, reaches) }
 
   used = used_up(reaches)
   for index, receipt in pool.receipts {
+    invariant every other, origin in old @origins {
+      @origins.get(other) == origin or pool.receipts[..index].has(other)
+    }
+
+    invariant every done in pool.receipts[..index] {
+      @origins.get(done) is some(origin) and origin.pool == pool_index and origin.end <= last_reach
+        or not is_sound
+    }
+
+    invariant if is_sound {
+      every done in pool.receipts[..index] {
+        @origins.get(done) is some(origin) and is_origin(@precedence.order, pool, done, origin)
+      }
+    }
+
     first = if pool.sharing is :exclusive { used[index] } else { 0 }
     @origins[receipt] = Origin { pool: pool_index, first, end: reaches[index] }
   }
@@ -126,6 +210,19 @@ fn Pairing.pair(edit self, pool_index: Size, pool: Pool) {
 
   // When attempts can repeat, a send may be in a second pool, which mustn't undo its delivery.
   for index, send in pool.sends[..last_reach] {
+    invariant every done in pool.sends[..index] { may_arrive(@fates, done) }
+    invariant every other, _ in old @fates {
+      if may_arrive(old @fates, other) { may_arrive(@fates, other) }
+    }
+
+    invariant if is_sound {
+      every other, fate in @fates {
+        if fate is :delivered {
+          (old @fates).get(other) == :delivered or is_sure_to_arrive(@precedence.order, pool, other)
+        }
+      }
+    }
+
     if @fate(send) is not :delivered {
       @fates[send] = if index < delivered { :delivered } else { :uncertain }
     }
@@ -187,12 +284,16 @@ fn Pairing.origin(self, receipt: Size) -> Origin {
 
 // The logged sends that the receipt comes from in some explanation, in the order they were made.
 pub fn Pairing.candidates(self, receipt: Size) -> [Size] {
+  claim result == @sends_for(receipt)
+
   origin = @origin(receipt)
   @pools[origin.pool].sends[origin.first..origin.end]
 }
 
 // Whether the receipt could come from a send that's in none of the logs.
 pub fn Pairing.may_be_unlogged(self, receipt: Size) -> Bool {
+  claim result == @is_open(receipt)
+
   @pools[@origin(receipt).pool].sharing is :open
 }
 

@@ -76,7 +76,7 @@ pub fn Precedence.count_not_after(self, events: [Size], event: Size) -> Size {
   count
 }
 
-spec fn is_one_machine_in_order(order: Schedule, events: [Size]) -> Bool {
+pub spec fn is_one_machine_in_order(order: Schedule, events: [Size]) -> Bool {
   (every event in events { event < order.nodes.size }) and every later in 0..events.size {
     every earlier in 0..later {
       events[earlier] < events[later]
@@ -123,7 +123,13 @@ pub proof fn leads_forward_in_time(order: Schedule, times: [Size], from: Int, to
   }
 }
 
-proof fn leads_on(order: Schedule, from: Int, through: Int, to: Int) {
+pub proof fn leads_through(order: Schedule, from: Int, through: Int, to: Int) {
+  claim if leads_to(order, from, through) and leads_to(order, through, to) {
+    leads_to(order, from, to)
+  }
+}
+
+pub proof fn leads_on(order: Schedule, from: Int, through: Int, to: Int) {
   require 0 <= through <= to < order.nodes.size
   require order.nodes[through].machine == order.nodes[to].machine
   claim if leads_to(order, from, through) { leads_to(order, from, to) }

@@ -26,6 +26,16 @@ pub spec fn must_precede(trace: Trace, delivery: Delivery, first: Int, second: I
   }
 }
 
+pub spec fn Run.delivers(self, send: Size) -> Bool {
+  any source in @sources { source == send }
+}
+
+pub spec fn must_arrive(trace: Trace, delivery: Delivery, send: Size) -> Bool {
+  every run: Run {
+    if run.explains(trace, delivery) { run.delivers(send) }
+  }
+}
+
 pub spec fn Run.keeps_log_order(self, trace: Trace) -> Bool {
   require @times.size == trace.steps.size
 

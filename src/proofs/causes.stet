@@ -9,6 +9,11 @@ spec fn are_nodes_of(nodes: [Node], trace: Trace, found: [Pool]) -> Bool {
   }
 }
 
+spec fn has_machines(nodes: [Node], trace: Trace) -> Bool {
+  nodes.size == trace.steps.size
+    and every event, node in nodes { node.machine == trace.steps[event].machine }
+}
+
 spec fn has_cause(found: [Pool], event: Int, cause: Size?) -> Bool {
   any pool in found {
     any index, receipt in pool.receipts { receipt == event and is_cause_at(pool, index, cause) }
