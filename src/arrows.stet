@@ -18,15 +18,61 @@ pub fn into(receipt: Size, pairing: Pairing, order: Schedule) -> List<Arrow> {
   // No arrow arrives before it leaves.
   claim every arrow in result { order.rows[arrow.send] < order.rows[arrow.receipt] }
 
+  claim every arrow in result {
+    arrow.receipt == receipt
+      and pairing.sends_for(receipt).has(arrow.send)
+      and arrow.is_ambiguous == pairing.is_ambiguous(receipt)
+  }
+
+  // Every candidate that's above the receipt has an arrow, or in a storm, the first and the last.
+  spec above = pairing.sends_for(receipt).filter(send => is_above(order, send, receipt))
+  claim result.map(arrow => arrow.send)
+    == if above.size <= 6 { above } else { [above[0], above[above.size - 1]] }
+
   var sends = pairing.candidates(receipt).filter(send => order.rows[send] < order.rows[receipt])
   if sends.size > most_per_receipt { sends = [sends[0], sends[sends.size - 1]] }
   is_ambiguous = pairing.is_ambiguous(receipt)
   sends.map(send => Arrow { send, receipt, is_ambiguous })
 }
 
+// Whether it goes down the page from a candidate, and is solid only if there's no other.
+pub spec fn is_fair(arrow: Arrow, pairing: Pairing, order: Schedule) -> Bool {
+  spec sends = pairing.sends_for(arrow.receipt)
+  is_above(order, arrow.send, arrow.receipt)
+    and sends.has(arrow.send)
+    and arrow.is_ambiguous == (sends.size > 1 or pairing.is_open(arrow.receipt))
+}
+
+pub spec fn has_candidate_above(receipt: Size, pairing: Pairing, order: Schedule) -> Bool {
+  any send in pairing.sends_for(receipt) { is_above(order, send, receipt) }
+}
+
+spec fn is_above(order: Schedule, send: Size, receipt: Size) -> Bool {
+  send < order.rows.size and receipt < order.rows.size and order.rows[send] < order.rows[receipt]
+}
+
 pub fn all(history: History) -> List<Arrow> {
+  spec order = history.causes.order
+  spec pairing = history.causes.pairing
+  claim every arrow in result { is_fair(arrow, pairing, order) }
+
+  // A receipt has an arrow if any of its candidates is above it.
+  claim every receipt in order.events {
+    if history.action(receipt) is :receive(_, _) and has_candidate_above(receipt, pairing, order) {
+      any arrow in result { arrow.receipt == receipt }
+    }
+  }
+
   var arrows = List<Arrow>()
-  for event in history.causes.order.events {
+  for row, event in history.causes.order.events {
+    invariant every arrow in arrows { is_fair(arrow, pairing, order) }
+    invariant every receipt in order.events[..row] {
+      if history.action(receipt) is :receive(_, _)
+          and has_candidate_above(receipt, pairing, order) {
+        any arrow in arrows { arrow.receipt == receipt }
+      }
+    }
+
     if history.action(event) is :receive(_, _) {
       arrows.append(into(event, history.causes.pairing, history.causes.order))
     }
@@ -36,6 +82,18 @@ pub fn all(history: History) -> List<Arrow> {
 }
 
 pub fn stubs(history: History, arrows: [Arrow]) -> List<(Size, Stub)> {
+  claim every event in history.causes.order.events {
+    if history.action(event) is :receive(_, _) and history.causes.pairing.is_open(event) {
+      result.has((event, :from_unknown))
+    }
+  }
+
+  // A stub says that a message is lost if its fate does, and only then.
+  claim every event in history.causes.order.events {
+    result.has((event, :lost))
+      == (history.action(event) is :send(_, _) and history.causes.pairing.fate(event) is :lost)
+  }
+
   pairing = history.causes.pairing
   joined = Set.of(arrows.map(arrow => arrow.send))
   history.causes.order.events.filter_map(event => match history.action(event) {

@@ -10,15 +10,25 @@ import ./trace { Action, Attempt, Trace }
 // `order` is the order in which the events are shown.
 pub data Causes { pairing: Pairing, influence: Influence, order: Schedule }
 
-pub spec fn Causes.are_of(self, trace: Trace) -> Bool { @pairing.is_of(trace) }
-
 pub data History { logs: Logs, causes: Causes }
+
+// What the claims in rules.stet ask of a history. History.of proves it.
+pub spec fn History.is_of(self, trace: Trace) -> Bool {
+  @logs.has_trace(trace) and @causes.are_of(trace)
+}
+
+pub spec fn Causes.are_of(self, trace: Trace) -> Bool {
+  spec nodes = @pairing.precedence.order.nodes
+  @pairing.is_of(trace) and @order.nodes.size == nodes.size and every event, node in @order.nodes {
+    node.machine == nodes[event].machine and node.cause == nodes[event].cause
+  }
+}
 
 // Fails with a Deadlock if the logs contradict each other.
 pub fn History.of(take logs: Logs, assumed: Delivery) -> History {
   spec trace = (old logs).trace()
   claim if succeeds { result.logs == old logs }
-  claim if succeeds and trace.is_well_formed() { result.causes.are_of(trace) }
+  claim if succeeds and trace.is_well_formed() { result.is_of(trace) }
   claim if fails and trace.is_well_formed() { not can_be_explained(trace, :repeatable) }
 
   History { causes: Causes.of(logs.trace(), assumed), logs }

@@ -164,7 +164,18 @@ pub fn combine(logs: [Log], payment: Payment) -> Logs {
   }
 }
 
+pub spec fn Logs.has_trace(self, trace: Trace) -> Bool {
+  trace.machines == @machines
+    and trace.steps.size == @events.size
+    and every index, event in @events {
+      trace.steps[index].machine == event.machine
+        and trace.steps[index].action == event.entry.action
+    }
+}
+
 pub fn Logs.trace(self) -> Trace {
+  claim @has_trace(result)
+
   steps = @events.map(event => Step { machine: event.machine, action: event.entry.action })
   Trace { machines: @machines, steps }
 }

@@ -1,10 +1,13 @@
 // The rules of NOTES.md, as claims on the answers that the user is shown. runs.stet defines what it
 // means for a run to explain the logs.
+import ./arrows
 import ./history { History }
 import ./logs { Logs }
 import ./pools { Delivery }
 import ./pairing
-import ./runs { can_be_explained, must_precede }
+import ./runs { Run, can_be_explained, must_precede }
+import ./trace { Trace }
+import ./wording { Line }
 
 // Logs are refused if nothing explains them, even with repeated deliveries, and only then.
 pub proof fn refuses_just_contradictions(logs: Logs, assumed: Delivery) {
@@ -17,4 +20,90 @@ pub proof fn refuses_just_contradictions(logs: Logs, assumed: Delivery) {
   if History.of(logs, assumed) returns history {
     pairing.has_explanation(history.causes.pairing, logs.trace())
   }
+}
+
+spec fn explains(run: Run, history: History, trace: Trace) -> Bool {
+  history.is_of(trace) and run.explains(trace, history.causes.pairing.delivery)
+}
+
+spec fn says_ambiguous(line: Line) -> Bool {
+  line.verdict is some(verdict) and verdict.text.starts_with("ambiguous: ")
+}
+
+// Rule 3. If two runs give a receipt different sends, its line says so, and its arrows are dashed.
+pub proof fn ambiguity_is_marked(
+  history: History,
+  trace: Trace,
+  run: Run,
+  other: Run,
+  receipt: Size,
+) {
+  require explains(run, history, trace), explains(other, history, trace)
+  require trace.is_receipt(receipt), run.sources[receipt] != other.sources[receipt]
+  claim history.causes.pairing.is_ambiguous(receipt)
+  claim if wording.line(history, receipt) returns line { says_ambiguous(line) }
+  claim every arrow in arrows.all(history) { arrow.receipt != receipt or arrow.is_ambiguous }
+
+  pairing.source_is_a_candidate(history.causes.pairing, trace, run, receipt)
+  pairing.source_is_a_candidate(history.causes.pairing, trace, other, receipt)
+}
+
+// Rule 3. A receipt is pinned on a send, in words or by a solid arrow, only if it came from that
+// one.
+pub proof fn pins_are_true(history: History, trace: Trace, run: Run, receipt: Size) {
+  require explains(run, history, trace), trace.is_receipt(receipt)
+  claim if wording.line(history, receipt) returns line {
+    says_ambiguous(line)
+      or (line.verdict is some(verdict) and match run.sources[receipt] {
+        some(send) => verdict.text == "sent at {history.logs.label(send)}"
+        none => verdict.text == "send isn't logged"
+      })
+  }
+
+  claim every arrow in arrows.all(history) {
+    if arrow.receipt == receipt and not arrow.is_ambiguous { run.sources[receipt] == arrow.send }
+  }
+
+  pairing.source_is_a_candidate(history.causes.pairing, trace, run, receipt)
+}
+
+// Rule 4. A send that arrived in some run isn't called lost, in its line or by a stub.
+pub proof fn arrivals_are_not_lost(
+  history: History,
+  trace: Trace,
+  run: Run,
+  receipt: Size,
+  send: Size,
+) {
+  require explains(run, history, trace), trace.is_receipt(receipt), run.sources[receipt] == send
+  claim history.causes.pairing.fate(send) is :delivered | :uncertain
+  claim if wording.line(history, send) returns line and line.verdict is some(verdict) {
+    verdict.text == "maybe lost"
+  }
+
+  claim not arrows.stubs(history, arrows.all(history)).has((send, :lost))
+
+  pairing.source_is_a_candidate(history.causes.pairing, trace, run, receipt)
+}
+
+// No loss is hidden either: a send whose line has no remark on its fate arrived in every run.
+pub proof fn losses_are_not_hidden(history: History, trace: Trace, run: Run, send: Size) {
+  require explains(run, history, trace),
+    send < trace.steps.size,
+    trace.steps[send].action is :send(_, _)
+  claim if wording.line(history, send) returns line and line.verdict is none { run.delivers(send) }
+}
+
+// Every receipt has an arrow or a stub that comes to it.
+pub proof fn receipts_are_drawn(history: History, trace: Trace, receipt: Size) {
+  require history.is_of(trace), trace.is_receipt(receipt)
+  claim if arrows.all(history) returns drawn and arrows.stubs(history, drawn) returns stubs {
+    (any arrow in drawn { arrow.receipt == receipt }) or stubs.has((receipt, :from_unknown))
+  }
+
+  pairing.cause_is_a_candidate(history.causes.pairing, trace, receipt)
+  spec order = history.causes.order
+  prove order.events[order.rows[receipt]] == receipt
+  prove history.causes.pairing.is_open(receipt)
+    or arrows.has_candidate_above(receipt, history.causes.pairing, order)
 }

@@ -195,3 +195,16 @@ pub proof fn source_is_a_candidate(pairing: Pairing, trace: Trace, run: Run, rec
     if origin.first > 0 { used_up_sends_are_taken(order, pool, run, origin.first) }
   }
 }
+
+pub proof fn cause_is_a_candidate(pairing: Pairing, trace: Trace, receipt: Size) {
+  require pairing.is_of(trace), trace.is_receipt(receipt)
+
+  spec order = pairing.precedence.order
+  claim match order.nodes[receipt].cause {
+    some(send) => pairing.sends_for(receipt).has(send)
+    none => pairing.is_open(receipt)
+  }
+
+  causes_explain(trace, pairing.delivery, pairing.pools, order.nodes, order.rows)
+  source_is_a_candidate(pairing, trace, run_of(order.nodes, order.rows), receipt)
+}
