@@ -19,9 +19,11 @@ pub spec fn History.is_of(self, trace: Trace) -> Bool {
 
 pub spec fn Causes.are_of(self, trace: Trace) -> Bool {
   spec nodes = @pairing.precedence.order.nodes
-  @pairing.is_of(trace) and @order.nodes.size == nodes.size and every event, node in @order.nodes {
-    node.machine == nodes[event].machine and node.cause == nodes[event].cause
-  }
+  @influence.is_of(trace, @pairing)
+    and @order.nodes.size == nodes.size
+    and every event, node in @order.nodes {
+      node.machine == nodes[event].machine and node.cause == nodes[event].cause
+    }
 }
 
 // Fails with a Deadlock if the logs contradict each other.

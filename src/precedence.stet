@@ -91,7 +91,7 @@ pub fn union(first: [Int], second: [Int]) -> Frontier {
   List.filled_by(first.size, machine => max(first[machine], second[machine]))
 }
 
-proof fn only_earlier_rows_lead_to(order: Schedule, to: Int) {
+pub proof fn only_earlier_rows_lead_to(order: Schedule, to: Int) {
   require 0 <= to < order.nodes.size
   claim every from, row in order.rows {
     if leads_to(order, from, to) { row <= order.rows[to] }

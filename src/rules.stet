@@ -2,6 +2,7 @@
 // means for a run to explain the logs.
 import ./arrows
 import ./history { History }
+import ./influence
 import ./logs { Logs }
 import ./pools { Delivery }
 import ./pairing
@@ -106,4 +107,43 @@ pub proof fn receipts_are_drawn(history: History, trace: Trace, receipt: Size) {
   prove order.events[order.rows[receipt]] == receipt
   prove history.causes.pairing.is_open(receipt)
     or arrows.has_candidate_above(receipt, history.causes.pairing, order)
+}
+
+// Rule 6. Whatever influenced the selected event in some run is shaded.
+pub proof fn influences_are_shaded(
+  history: History,
+  trace: Trace,
+  run: Run,
+  event: Size,
+  selected: Size,
+) {
+  require explains(run, history, trace), event < trace.steps.size, selected < trace.steps.size
+  require run.influences(trace, event, selected)
+  claim history.causes.influence.bearing(event, selected) is not :unrelated
+
+  influence.influences_have_bearing(
+    history.causes.influence, trace, history.causes.pairing, run, event, selected,
+  )
+}
+
+// Rules 6 and 7. Blue is just what must have come before the selected event. Nothing is shaded that
+// must have come after it, or that has no chain of possible messages to it.
+pub proof fn shades_are_true(history: History, trace: Trace, event: Size, selected: Size) {
+  spec causes = history.causes
+  spec delivery = causes.pairing.delivery
+
+  require history.is_of(trace),
+    event < trace.steps.size,
+    selected < trace.steps.size,
+    event != selected
+
+  claim (causes.influence.bearing(event, selected) is :certain)
+    == must_precede(trace, delivery, event, selected)
+  claim if causes.influence.bearing(event, selected) returns bearing and bearing is not :unrelated {
+    not must_precede(trace, delivery, selected, event)
+      and influence.is_chained(trace, causes.pairing, event, selected)
+  }
+
+  pairing.precedence_is_exact(causes.pairing, trace, event, selected)
+  pairing.precedence_is_exact(causes.pairing, trace, selected, event)
 }

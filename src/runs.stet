@@ -36,6 +36,25 @@ pub spec fn must_arrive(trace: Trace, delivery: Delivery, send: Size) -> Bool {
   }
 }
 
+// Whether a chain of messages and of steps on one machine leads from one event to the other. A
+// message whose send isn't logged may bring news of anything that happened before it arrived.
+pub spec fn Run.influences(self, trace: Trace, from: Size, to: Size) -> Bool {
+  require @times.size == trace.steps.size, @sources.size == trace.steps.size
+  require from < @times.size, to < @times.size
+  decreases @times[to]
+
+  from == to
+    or (to > 0
+      and trace.steps[to - 1].machine == trace.steps[to].machine
+      and @times[to - 1] < @times[to]
+      and @influences(trace, from, to - 1))
+    or match @sources[to] {
+      some(send) =>
+        send < @times.size and @times[send] < @times[to] and @influences(trace, from, send)
+      none => trace.is_receipt(to) and @times[from] < @times[to]
+    }
+}
+
 pub spec fn Run.keeps_log_order(self, trace: Trace) -> Bool {
   require @times.size == trace.steps.size
 

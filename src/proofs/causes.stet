@@ -9,7 +9,7 @@ spec fn are_nodes_of(nodes: [Node], trace: Trace, found: [Pool]) -> Bool {
   }
 }
 
-spec fn has_machines(nodes: [Node], trace: Trace) -> Bool {
+pub spec fn has_machines(nodes: [Node], trace: Trace) -> Bool {
   nodes.size == trace.steps.size
     and every event, node in nodes { node.machine == trace.steps[event].machine }
 }

@@ -208,3 +208,15 @@ pub proof fn cause_is_a_candidate(pairing: Pairing, trace: Trace, receipt: Size)
   causes_explain(trace, pairing.delivery, pairing.pools, order.nodes, order.rows)
   source_is_a_candidate(pairing, trace, run_of(order.nodes, order.rows), receipt)
 }
+
+pub proof fn candidates_are_in_order(pairing: Pairing, trace: Trace, receipt: Size) {
+  require pairing.is_of(trace), trace.is_receipt(receipt)
+  claim is_one_machine_in_order(pairing.precedence.order, pairing.sends_for(receipt))
+
+  pool_is_in_order(
+    trace,
+    pairing.delivery,
+    pairing.pools[pairing.origins[receipt].pool],
+    pairing.precedence.order,
+  )
+}
