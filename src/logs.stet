@@ -1,12 +1,26 @@
 // Reads the machines' logs, keeping the lines about one payment. README.md describes the format.
 import scan
 import time
-import ./trace { Action, Attempt, Message, Step, Trace }
+import ./trace { Action, Attempt, Message, Step, Trace, can_follow }
 
 // `stamp` is `time` as the log spelled it.
 pub data Entry { line: Int, time: time.Timestamp, stamp: Text, action: Action, remark: Text }
 
-pub data Log { machine: Text, entries: List<Entry> }
+pub type Log { pub readonly machine: Text, pub readonly entries: List<Entry> }
+  claim every entry in @entries { entry.action.is_by(@machine) }
+  claim every later in 0..@entries.size {
+    every earlier in 0..later {
+      attempts_rise(@entries[earlier].action, @entries[later].action)
+    }
+  }
+
+spec fn attempts_rise(earlier: Action, later: Action) -> Bool {
+  if earlier is :send(first, low) and later is :send(second, high) and first == second {
+    low < high
+  } else {
+    true
+  }
+}
 
 pub data Event { machine: Size, entry: Entry }
 
@@ -41,6 +55,12 @@ pub type Reader {
   has_begun: Bool = false,
   last_attempts: Map<Message, Attempt> = Map(),
 }
+  claim @has_begun or @log.entries.is_empty()
+  claim every entry in @log.entries {
+    if entry.action is :send(message, attempt) {
+      @last_attempts.get(message) is some(last) and attempt <= last
+    }
+  }
 
 // The machine is named after the file, unless the log names it.
 pub fn Reader.new(path: Str) -> Reader {
@@ -107,6 +127,9 @@ fn Payment.admits(edit self, id: Str, line: Int) -> Bool {
 type WrittenAction = send(Message, Attempt?) | receive(Message, Attempt?) | note
 
 fn parse_action(edit words: Words, machine: Str) -> WrittenAction {
+  claim if succeeds and result is :send(message, _) { message.from == machine }
+  claim if succeeds and result is :receive(message, _) { message.to == machine }
+
   match words.next() else "" {
     "send" => {
       (name, peer) = parse_route(edit words, "to") else fail Mistake.bad_send
@@ -149,12 +172,42 @@ fn Words.next(edit self) -> Str? {
   if word.is_empty() { none } else { word }
 }
 
+spec fn events_of(logs: [Log]) -> [Event] {
+  last = logs.last() else return []
+  machine = Size.of(logs.size - 1) else return []
+  events_of(logs[..machine]) + last.entries.map(entry => Event { machine, entry })
+}
+
+pub spec fn are_well_formed(events: [Event]) -> Bool {
+  every later in 0..events.size {
+    every earlier in 0..later { can_follow(events[earlier].step(), events[later].step()) }
+  }
+}
+
+spec fn Event.step(self) -> Step { Step { machine: @machine, action: @entry.action } }
+
 pub fn combine(logs: [Log], payment: Payment) -> Logs {
+  claim if succeeds { are_well_formed(result.events) }
+
+  // Every line that was kept is there once, in the order of its log.
+  claim if succeeds {
+    result.machines == logs.map(log => log.machine) and result.events == events_of(logs)
+  }
+
   var machines = List<Text>(), events = List<Event>()
   for machine, log in logs {
+    invariant machines == logs[..machine].map(done => done.machine),
+      events == events_of(logs[..machine])
+    invariant are_well_formed(events)
+    invariant every event in events {
+      event.machine < machine and event.entry.action.is_by(machines[event.machine])
+    }
+
     if machines.has(log.machine) { fail Mismatch.repeated_machine(log.machine) }
     machines.push(log.machine)
+    spec before = events
     for entry in log.entries { events.push(Event { machine, entry }) }
+    prove events == before + log.entries.map(entry => Event { machine, entry })
   }
 
   match payment {
@@ -175,6 +228,7 @@ pub spec fn Logs.has_trace(self, trace: Trace) -> Bool {
 
 pub fn Logs.trace(self) -> Trace {
   claim @has_trace(result)
+  claim if are_well_formed(@events) { result.is_well_formed() }
 
   steps = @events.map(event => Step { machine: event.machine, action: event.entry.action })
   Trace { machines: @machines, steps }

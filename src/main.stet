@@ -4,7 +4,7 @@ import io
 import system
 import ./chart
 import ./history { History }
-import ./logs { Log, Logs, Payment }
+import ./logs { Log, Logs, Payment, are_well_formed }
 import ./report
 import ./wording
 
@@ -45,6 +45,8 @@ fn read_log(file: cli.File, edit payment: Payment) -> Log {
 }
 
 fn read_logs(options: Options) -> Logs {
+  claim if succeeds { are_well_formed(result.events) }
+
   var payment: Payment = if options.payment is some(id) { :named(id) } else { :unknown }
   var each_log = List<Log>()
   for file in options.logs { each_log.push(read_log(file, edit payment)) }
@@ -74,6 +76,11 @@ fn check_output(options: Options) {
 }
 
 fn run(options: Options) {
+  // So the claims in rules.stet apply to whatever is shown or refused.
+  claim before History.of(given, _) { are_well_formed(given.events) }
+  claim before chart.svg(shown, _) { shown.is_of(shown.logs.trace()) }
+  claim before report.text(shown, _) { shown.is_of(shown.logs.trace()) }
+
   check_output(options)
   logs = read_logs(options)
   selected = find_selected(logs, options.select)

@@ -31,6 +31,14 @@ pub spec fn Action.is_send_of(self, message: Message) -> Bool {
   self is :send(other, _) and other == message
 }
 
+pub spec fn Action.is_by(self, machine: Str) -> Bool {
+  match self {
+    :send(message, _) => message.from == machine
+    :receive(message, _) => message.to == machine
+    :note => true
+  }
+}
+
 pub spec fn Trace.is_receipt(self, event: Int) -> Bool {
   0 <= event < @steps.size and @steps[event].action is :receive(_, _)
 }
