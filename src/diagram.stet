@@ -17,6 +17,8 @@ const dot_radius = 5
 const mark_radius = 8  // The question mark on an ambiguous receipt.
 
 pub fn draw(history: History, layout: Layout) -> Html {
+  proved require layout.follows(history.causes.order)
+
   var parts = List.filled_by(layout.lanes.size, index => lane(history, layout, index))
   var tags = List<Html>(), tagged = Set<Size>()
   drawn = arrows.all(history)
@@ -73,6 +75,9 @@ fn far_end(history: History, layout: Layout, event: Size, stub: Stub) -> Point {
 
 // The tip stops `setback` short of `to`, to leave room for a dot there.
 pub fn arrow(from: Point, to: Point, stroke: Stroke, setback: Int) -> Html {
+  // No message arrives before it leaves.
+  proved require from.y < to.y
+
   angle = F64(to.y - from.y).atan2(F64(to.x - from.x)).to_degrees().to_fixed(1)
   place = "translate({to.x} {to.y}) rotate({angle}) translate({-setback})"
   """

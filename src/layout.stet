@@ -2,6 +2,7 @@
 // row of its own, which continues to the right of the lanes as a line of text.
 import unicode
 import ./history { History }
+import ./schedule { Schedule }
 
 pub const margin = 28
 pub const row_height = 30
@@ -17,7 +18,18 @@ pub data Point { x: Int, y: Int }
 // `lanes` has the machines with logs, and then those that the logs only mention.
 pub data Layout { lanes: List<Text>, lane_gap: Int, points: List<Point> }
 
+// Whether an event is higher on the page than another just when its row is earlier.
+pub spec fn Layout.follows(self, order: Schedule) -> Bool {
+  @points.size == order.rows.size and every first, point in @points {
+    every second, other in @points {
+      (point.y < other.y) == (order.rows[first] < order.rows[second])
+    }
+  }
+}
+
 pub fn Layout.of(history: History) -> Layout {
+  claim result.follows(history.causes.order)
+
   lanes = history.logs.machines + history.logs.absent_machines()
   lane_gap = max(least_lane_gap, widest(lanes) + 44)
   var layout = Layout { lanes, lane_gap, points: [] }
