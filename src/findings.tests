@@ -1,6 +1,7 @@
 import time
 import ./logs { Logs }
-import ./samples { logs_of }
+import ./model { Faults }
+import ./samples { history_of, logs_of, numbers_in, written_and_read }
 
 fn texts_of(logs: Logs) -> List<Text> {
   of(History.of(logs, :at_most_once)).map(finding => finding.text)
@@ -44,4 +45,58 @@ test "reports the worst disagreement of two clocks, and a clock that went back" 
     "Clocks disagree: b:2 happened after a:2, but is stamped 5s earlier.",
     "A clock went back: b:3 happened after b:2, but is stamped 3s earlier.",
   ]
+}
+
+// The attempts in the sentence that has this heading.
+fn listed(text: Str, heading: Str) -> List<Int> {
+  numbers_in((text.cut_text(heading).1 else "").cut('.').0)
+}
+
+// More than six are given by their count, the first and the last.
+fn abridged(attempts: [Int]) -> List<Int> {
+  if attempts.size <= 6 {
+    attempts
+  } else {
+    [attempts.size, attempts[0], attempts[attempts.size - 1]]
+  }
+}
+
+test "lists as lost just what no explanation delivers" (seed: u32, faults: Faults) {
+  for run in 0..10 {
+    trace = model.random_trace(u64(seed) * 10 + u64(run), 12, faults)
+    texts = of(history_of(trace) else continue).map(finding => finding.text)
+    worlds = model.simplest_worlds(trace)
+    var losses = Map<Message, (List<Int>, List<Int>)>()
+    for send, step in trace.steps {
+      :send(message, attempt) = step.action else continue
+      edit lists = losses.get_or_insert(message, ([], []))
+      count = worlds.count(world => world.delivers(send))
+      if count == 0 and trace.machines.has(message.to) { lists.0.push(attempt) }
+      if 0 < count < worlds.size { lists.1.push(attempt) }
+    }
+
+    for message, (lost, maybe_lost) in losses {
+      text = texts.first_where(
+        each => each.starts_with("{message.name} from {message.from} to {message.to} ")
+      ) else ""
+      expect listed(text, "Lost: ") == abridged(lost)
+      expect listed(text, "Maybe lost: ") == abridged(maybe_lost)
+    }
+  }
+}
+
+test "a clock is blamed only for an order that every explanation has" (seed: u32, faults: Faults) {
+  for run in 0..10 {
+    trace = model.random_trace(u64(seed) * 10 + u64(run), 12, faults)
+    worlds = model.simplest_worlds(trace)
+    if worlds.is_empty() or trace.steps.is_empty() { continue }
+    logs = written_and_read(trace, seed)
+    for text in texts_of(logs) {
+      (front, some(back)) = text.cut_text(" happened after ") else continue
+      effect = logs.find(front.cut_last(' ').1 else front) else panic("it names an event")
+      cause = logs.find(back.cut(',').0) else panic("it names an event")
+      expect worlds.all(world => world.leads(cause, effect))
+        and logs.time(effect) < logs.time(cause)
+    }
+  }
 }

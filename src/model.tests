@@ -34,6 +34,12 @@ pub fn worlds(trace: Trace, allows_repeats: Bool) -> List<World> {
   pairings.filter_map(sources => world_of(trace, sources))
 }
 
+// Allows repeated deliveries only if nothing else explains the logs.
+pub fn simplest_worlds(trace: Trace) -> List<World> {
+  without_repeats = worlds(trace, false)
+  if without_repeats.is_empty() { worlds(trace, true) } else { without_repeats }
+}
+
 fn possible_sources(trace: Trace, message: Message, wanted: Attempt?) -> List<Int?> {
   var sources = List<Int?>(), logged = Set<Int>(), highest = 1
   for event, step in trace.steps {

@@ -56,3 +56,8 @@ pub fn written_and_read(trace: Trace, clock_seed: u64) -> Logs {
 
   logs.combine(readers.map(reader => reader.finish()), payment)
 }
+
+// The numbers in a phrase such as "attempt 1, 2 or 4".
+pub fn numbers_in(text: Str) -> List<Int> {
+  text.words().filter_map(word => word.trim_chars(",").to_int())
+}

@@ -1,5 +1,6 @@
 import random
-import ./samples { logs_of }
+import ./model { Faults }
+import ./samples { history_of, logs_of, numbers_in }
 
 fn verdicts(texts: [Str]) -> List<Text> {
   history = History.of(logs_of(texts), :at_most_once)
@@ -19,6 +20,29 @@ test "an ambiguous receipt names its attempts" {
   )
 
   expect verdicts(["b: recv m from a", "a: {sender}"])[0] == verdict
+}
+
+test "an ambiguous receipt names every attempt that it has in some explanation" (
+  seed: u32,
+  faults: Faults,
+) {
+  for run in 0..10 {
+    trace = model.random_trace(u64(seed) * 10 + u64(run), 12, faults)
+    history = history_of(trace) else continue
+    worlds = model.simplest_worlds(trace)
+    for receipt, step in trace.steps {
+      if step.action is not :receive(_, _) { continue }
+      sources = Set.of(worlds.map(world => world.sources[receipt])).keys()
+      text = line(history, receipt).verdict?.text else ""
+      expect text.starts_with("ambiguous") == (sources.size > 1)
+      if sources.size == 1 { continue }
+
+      named = sources.filter_map(source => source).map(send => Int(history.attempt(send))).sorted()
+      expect numbers_in(text)
+        == if named.size <= 6 { named } else { [named.size, named[0], named[named.size - 1]] }
+      expect text.contains("isn't logged") == sources.has(none)
+    }
+  }
 }
 
 fn refusal(texts: [Str]) -> Text? {
