@@ -63,3 +63,16 @@ test "a stub heads for the other machine, and stays in its own row" (seed: u64, 
     expect (loose_end.y - at.y).abs() < row_height / 2
   }
 }
+
+test "just the ambiguous receipts have a question mark" (seed: u64, faults: Faults) {
+  history = history_of(model.random_trace(seed, 16, faults)) else return
+  picture = Picture.of(history)
+  var expected = List<Point>()
+  for event, at in picture.points {
+    if history.action(event) is :receive(_, _) and history.causes.pairing.is_ambiguous(event) {
+      expected.push(at)
+    }
+  }
+
+  expect picture.question_marks() == expected
+}

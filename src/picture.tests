@@ -1,7 +1,7 @@
 // Reads a finished SVG back, so that tests can check what a viewer sees and not what was meant.
 import ./chart
 import ./history { History }
-import ./layout { Point }
+import ./layout { Point, row_height }
 
 pub data Lane { name: Text, x: Int }
 
@@ -44,6 +44,21 @@ fn read_arrow(markup: Text) -> DrawnArrow {
 }
 
 pub fn Picture.event_at(self, point: Point) -> Size? { @points.find(point).map(at => Size(at)) }
+
+// The contents of the text elements in an event's row, to the right of the lanes.
+pub fn Picture.texts_beside(self, event: Size) -> List<Text> {
+  table = between(@svg, `<g class="over">`, `<path class="lane`)
+  pieces(table, "<text")
+    .filter(text => (number(text, ` y="`) - @points[event].y).abs() < row_height / 2)
+    .map(text => between(text, ">", "</text>").replace("&#39;", "'"))
+}
+
+// The centers of the question marks on the lanes.
+pub fn Picture.question_marks(self) -> List<Point> {
+  pieces(@svg, "<circle ")
+    .filter(circle => between(circle, "/>", "</text>").ends_with(">?"))
+    .map(circle => Point { x: number(circle, `cx="`), y: number(circle, `cy="`) })
+}
 
 // The shade that's shown when the chart opens.
 pub fn Picture.initial_shade(self) -> Text { between(@svg, `<g class="initial">`, "</g>\n") }
