@@ -69,6 +69,7 @@ test "a malformed line is refused" {
     ("{now} P1 send pay to switch attempt=99999999999999999999", :bad_attempt),
     ("{now} P1 send pay to bank", :own_machine),
     ("{now} P1 recv pay from bank", :own_machine),
+    ("machine", :bad_name),
     ("machine two words", :bad_name),
   )
 

@@ -61,7 +61,9 @@ test "prints the chart, or saves it, but never over a log" with scenarios {
     expect read_file("chart.svg") == printed
     expect run_command("bank.log -o ./bank.log")
       == refusal("--out would overwrite the log bank.log")
-    expect read_file("bank.log") == bank
+    expect run_command("bank.log switch.log -o switch.log")
+      == refusal("--out would overwrite the log switch.log")
+    expect read_file("bank.log") == bank and read_file("switch.log") == switch
     expect run_command("bank.log -o no/chart.svg").exit_code == 3
   })
 }

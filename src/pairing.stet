@@ -58,6 +58,7 @@ pub spec fn Pairing.is_open(self, receipt: Int) -> Bool {
 // Deadlock if they can't be explained at all.
 pub fn Pairing.of(trace: Trace, assumed: Delivery) -> Pairing {
   claim if succeeds and trace.is_well_formed() { result.is_of(trace) }
+  claim if succeeds and assumed is :repeatable { result.delivery is :repeatable }
 
   // Logs are refused only if nothing explains them.
   claim if fails and trace.is_well_formed() { not can_be_explained(trace, :repeatable) }
@@ -77,6 +78,7 @@ fn Pairing.without_repeats(trace: Trace) -> Pairing? {
 
 fn Pairing.from_pools(trace: Trace, found: [Pool], delivery: Delivery) -> Pairing {
   spec is_sound = trace.is_well_formed() and are_right(found, trace, delivery)
+  claim if succeeds { result.delivery == delivery }
   claim if succeeds and is_sound { result.is_of(trace) }
   claim if fails and is_sound { not can_be_explained(trace, delivery) }
 

@@ -61,3 +61,8 @@ check(simulate(three, 20, names=2), other_lines=500_000)
 check(simulate(three, 10_000, names=3))
 check(simulate([f"host{number}" for number in range(20)], 2_000, names=1))
 check({"bank": ["send pay to switch"] * 5_000, "switch": ["recv pay from bank"] * 4_000})
+
+# Without the switch's log, its messages have only one end.
+partial = simulate(three, 2_000, names=3)
+del partial["switch"]
+check(partial)
