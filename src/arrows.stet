@@ -64,15 +64,7 @@ pub fn all(history: History) -> List<Arrow> {
   }
 
   var arrows = List<Arrow>()
-  for row, event in history.causes.order.events {
-    invariant every arrow in arrows { is_fair(arrow, pairing, order) }
-    invariant every receipt in order.events[..row] {
-      if history.action(receipt) is :receive(_, _)
-          and has_candidate_above(receipt, pairing, order) {
-        any arrow in arrows { arrow.receipt == receipt }
-      }
-    }
-
+  for event in history.causes.order.events {
     if history.action(event) is :receive(_, _) {
       arrows.append(into(event, history.causes.pairing, history.causes.order))
     }

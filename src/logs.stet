@@ -196,8 +196,6 @@ pub fn combine(logs: [Log], payment: Payment) -> Logs {
 
   var machines = List<Text>(), events = List<Event>()
   for machine, log in logs {
-    invariant machines == logs[..machine].map(done => done.machine),
-      events == events_of(logs[..machine])
     invariant are_well_formed(events)
     invariant every event in events {
       event.machine < machine and event.entry.action.is_by(machines[event.machine])

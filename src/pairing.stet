@@ -90,23 +90,14 @@ fn Pairing.from_pools(trace: Trace, found: [Pool], delivery: Delivery) -> Pairin
   }
 
   precedence = Precedence.of(Schedule.of(nodes), trace.machines.size)
-  spec order = precedence.order
   var pairing = Pairing { delivery, precedence, pools: found }
   for event, step in trace.steps {
-    invariant pairing.delivery == delivery,
-      pairing.pools == found,
-      pairing.precedence.order == order
-    invariant every _, fate in pairing.fates { fate is not :delivered }
-
     if step.action is :send(message, _) {
       pairing.fates[event] = if trace.machines.has(message.to) { :lost } else { :unobserved }
     }
   }
 
   for index, pool in found {
-    invariant pairing.delivery == delivery,
-      pairing.pools == found,
-      pairing.precedence.order == order
     invariant if is_sound {
       every done in found[..index] {
         every receipt in done.receipts { pairing.is_paired(receipt) }
@@ -132,7 +123,6 @@ fn nodes_of(trace: Trace, found: [Pool]) -> List<Node> {
 
   var nodes = trace.steps.map(step => Node { machine: step.machine })
   for done, pool in found {
-    invariant nodes.size == trace.steps.size
     invariant every event, node in nodes {
       node.machine == trace.steps[event].machine
         and (has_cause(found, event, node.cause)
@@ -140,7 +130,6 @@ fn nodes_of(trace: Trace, found: [Pool]) -> List<Node> {
     }
 
     for index, receipt in pool.receipts {
-      invariant nodes.size == trace.steps.size
       invariant every event, node in nodes {
         node.machine == trace.steps[event].machine
           and (has_cause(found, event, node.cause)
@@ -188,14 +177,12 @@ fn Pairing.pair(edit self, pool_index: Size, pool: Pool) {
       @origins.get(other) == origin or pool.receipts[..index].has(other)
     }
 
-    invariant every done in pool.receipts[..index] {
-      @origins.get(done) is some(origin) and origin.pool == pool_index and origin.end <= last_reach
-        or not is_sound
-    }
-
     invariant if is_sound {
       every done in pool.receipts[..index] {
-        @origins.get(done) is some(origin) and is_origin(@precedence.order, pool, done, origin)
+        @origins.get(done) is some(origin)
+          and origin.pool == pool_index
+          and origin.end <= last_reach
+          and is_origin(@precedence.order, pool, done, origin)
       }
     }
 

@@ -4,8 +4,8 @@ import ./arrows
 import ./history { History }
 import ./influence
 import ./logs { Logs }
-import ./pools { Delivery }
 import ./pairing
+import ./pools { Delivery }
 import ./runs { Run, can_be_explained, must_precede }
 import ./trace { Trace }
 import ./wording { Line }
@@ -45,12 +45,12 @@ pub proof fn ambiguity_is_marked(
   claim if wording.line(history, receipt) returns line { says_ambiguous(line) }
   claim every arrow in arrows.all(history) { arrow.receipt != receipt or arrow.is_ambiguous }
 
+  // Both sends are candidates, so there's more than one.
   pairing.source_is_a_candidate(history.causes.pairing, trace, run, receipt)
   pairing.source_is_a_candidate(history.causes.pairing, trace, other, receipt)
 }
 
-// Rule 3. A receipt is pinned on a send, in words or by a solid arrow, only if it came from that
-// one.
+// Rule 3. Words or a solid arrow pin a receipt on a send only if it came from that one.
 pub proof fn pins_are_true(history: History, trace: Trace, run: Run, receipt: Size) {
   require explains(run, history, trace), trace.is_receipt(receipt)
   claim if wording.line(history, receipt) returns line {
@@ -105,8 +105,6 @@ pub proof fn receipts_are_drawn(history: History, trace: Trace, receipt: Size) {
   pairing.cause_is_a_candidate(history.causes.pairing, trace, receipt)
   spec order = history.causes.order
   prove order.events[order.rows[receipt]] == receipt
-  prove history.causes.pairing.is_open(receipt)
-    or arrows.has_candidate_above(receipt, history.causes.pairing, order)
 }
 
 // Rule 6. Whatever influenced the selected event in some run is shaded.
@@ -144,6 +142,7 @@ pub proof fn shades_are_true(history: History, trace: Trace, event: Size, select
       and influence.is_chained(trace, causes.pairing, event, selected)
   }
 
+  // Once for what must come before, and once for what must come after.
   pairing.precedence_is_exact(causes.pairing, trace, event, selected)
   pairing.precedence_is_exact(causes.pairing, trace, selected, event)
 }

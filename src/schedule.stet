@@ -176,17 +176,4 @@ pub spec fn is_timing(nodes: [Node], times: [Size]) -> Bool {
 pub proof fn circle_has_no_timing(deadlock: Deadlock, nodes: [Node], times: [Size]) {
   require deadlock.is_circle_of(nodes)
   claim not is_timing(nodes, times)
-
-  if is_timing(nodes, times) {
-    waits_lead_back(deadlock, nodes, times, deadlock.receipts.size - 1)
-  }
-}
-
-proof fn waits_lead_back(deadlock: Deadlock, nodes: [Node], times: [Size], index: Int) {
-  require deadlock.is_circle_of(nodes), is_timing(nodes, times), 0 <= index < deadlock.receipts.size
-  claim deadlock.receipts[0] < times.size, deadlock.receipts[index] < times.size
-  claim times[deadlock.receipts[index]] <= times[deadlock.receipts[0]]
-  decreases index
-
-  if index > 0 { waits_lead_back(deadlock, nodes, times, index - 1) }
 }

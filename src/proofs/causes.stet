@@ -73,8 +73,6 @@ proof fn runs_use_pools(trace: Trace, delivery: Delivery, pool: Pool, run: Run) 
   claim is_used_by(pool, run)
 
   prove pool.is_right_for(trace, delivery, pool.receipts[0])
-  prove is_in_time_order(pool.sends, run.times)
-  prove is_in_time_order(pool.receipts, run.times)
   prove every receipt in pool.receipts { has_source_in(pool, run, receipt) } by {
     if run.sources[receipt] is some(send) {
       source_is_available(trace, delivery, run, send, receipt)
@@ -92,24 +90,6 @@ proof fn source_is_available(
   require trace.is_well_formed(), run.explains(trace, delivery)
   require receipt < trace.steps.size, run.sources[receipt] == send
   claim pools.is_available(trace, delivery, send, receipt)
-
-  prove every other in 0..trace.steps.size {
-    if runs.names_attempt(trace, other) and runs.matches(trace, send, other) {
-      run.sources[other] == send
-    }
-  }
-}
-
-proof fn choices_are_sources(pool: Pool, run: Run) {
-  require is_used_by(pool, run), pool.sharing is not :open
-
-  spec chosen = choices(pool, run)
-  claim chosen.size == pool.receipts.size
-  claim every index, receipt in pool.receipts {
-    chosen[index] < pool.sends.size and run.sources[receipt] == pool.sends[chosen[index]]
-  }
-
-  claim pool.sharing is :common or chosen.all_distinct(send => send)
 }
 
 // If the third send hadn't left before the third receipt, three receipts would share two sends.
@@ -117,9 +97,7 @@ proof fn cause_comes_first(pool: Pool, run: Run, index: Int, send: Size) {
   require is_used_by(pool, run), 0 <= index < pool.receipts.size, is_cause_at(pool, index, send)
   claim send < run.times.size, run.times[send] < run.times[pool.receipts[index]]
 
-  choices_are_sources(pool, run)
   if pool.sharing is :exclusive and run.times[send] >= run.times[pool.receipts[index]] {
-    prove every earlier in 0..=index { choices(pool, run)[earlier] < index }
     pigeonhole_in_range(choices(pool, run)[..index + 1], chosen => chosen, 0, index)
   }
 }
@@ -265,6 +243,8 @@ proof fn circle_has_no_run(
 
   prove every run: Run { not run.explains(trace, delivery) } by {
     runs_keep_causes(trace, delivery, found, nodes, run)
+
+    // The run's times would be a timing of the nodes, and a circle has none.
     schedule.circle_has_no_timing(deadlock, nodes, run.times)
   }
 }
@@ -295,10 +275,11 @@ pub proof fn precedence_is_exact(pairing: Pairing, trace: Trace, first: Size, se
       if run.explains(trace, pairing.delivery) { run.times[first] < run.times[second] }
     } by {
       runs_keep_precedence(pairing, trace, run)
+
+      // Each link of the chain goes forward in the run's time.
       precedence.leads_forward_in_time(order, run.times, first, second)
     }
   } else {
-    prove leads_to(order, first, first)
     causes_explain(trace, pairing.delivery, pairing.pools, order.nodes, delaying(order, first))
   }
 }

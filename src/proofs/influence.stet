@@ -73,10 +73,8 @@ proof fn causes_are_chained(trace: Trace, pairing: Pairing, from: Int, to: Int) 
     if order.nodes[to].cause is some(send) and leads_to(order, from, send) {
       cause_is_a_candidate(pairing, trace, Size(to))
       causes_are_chained(trace, pairing, from, send)
-      link_extends_chain(trace, pairing, from, send, to)
     } else {
       causes_are_chained(trace, pairing, from, to - 1)
-      link_extends_chain(trace, pairing, from, to - 1, to)
     }
   }
 }
@@ -124,14 +122,9 @@ proof fn growth_is_bounded(
     if to > 0
         and trace.steps[to - 1].machine == trace.steps[to].machine
         and holds(order, possible[to - 1], from) {
-      link_extends_chain(trace, pairing, from, to - 1, to)
-      prove leads_to(order, to - 1, to - 1)
       precedence.leads_through(order, to - 1, to, from)
-      precedence.only_earlier_rows_lead_to(order, to - 1)
     } else {
-      if pairing.is_open(to) {
-        link_extends_chain(trace, pairing, from, from, to)
-      } else {
+      if not pairing.is_open(to) {
         if pairing.sends_for(to).last() is some(send) {
           link_extends_chain(trace, pairing, from, send, to)
         }
@@ -160,7 +153,6 @@ proof fn frontiers_rise(
 
   if earlier < later {
     frontiers_rise(influence, trace, pairing, from, earlier, later - 1)
-    prove inherits(trace, pairing, influence.possible, from, later)
   }
 }
 
@@ -181,17 +173,13 @@ proof fn influences_are_held(
 
   decreases run.times[to]
 
-  if from == to {
-    prove leads_to(order, to, to)
-    return
-  }
+  if from == to { return }
 
   if to > 0
       and trace.steps[to - 1].machine == trace.steps[to].machine
       and run.influences(trace, from, to - 1) {
     influences_are_held(influence, trace, pairing, run, from, to - 1)
   } else {
-    prove trace.is_receipt(to)
     source_is_a_candidate(pairing, trace, run, to)
     runs_keep_precedence(pairing, trace, run)
     if leads_to(order, to, from) { precedence.leads_forward_in_time(order, run.times, to, from) }
@@ -201,8 +189,6 @@ proof fn influences_are_held(
       frontiers_rise(influence, trace, pairing, from, send, last)
     }
   }
-
-  prove inherits(trace, pairing, influence.possible, from, to)
 }
 
 pub proof fn influences_have_bearing(

@@ -64,8 +64,6 @@ spec fn is_in_order(pool: Pool, order: Schedule) -> Bool {
 proof fn pool_is_in_order(trace: Trace, delivery: Delivery, pool: Pool, order: Schedule) {
   require trace.is_well_formed(), pool.is_right(trace, delivery), has_machines(order.nodes, trace)
   claim is_in_order(pool, order)
-
-  if pool.receipts.size > 0 { prove pool.is_right_for(trace, delivery, pool.receipts[0]) }
 }
 
 // What follows from a later receipt follows from an earlier one too.
@@ -79,7 +77,6 @@ proof fn reaches_rise(order: Schedule, pool: Pool, reaches: [Size]) {
     every earlier in 0..later { reaches[earlier] <= reaches[later] }
   } by {
     if reaches[later] < pool.sends.size {
-      prove leads_to(order, pool.receipts[earlier], pool.receipts[earlier])
       precedence.leads_on(
         order,
         pool.receipts[earlier],
@@ -120,7 +117,6 @@ proof fn used_up_sends_are_taken(order: Schedule, pool: Pool, run: Run, count: I
     any index in 0..count { run.sources[pool.receipts[index]] == pool.sends[at] }
   }
 
-  choices_are_sources(pool, run)
   choices_are_in_reach(order, pool, run, count - 1, count)
   pigeonhole_in_range(choices(pool, run)[..count], chosen => chosen, 0, count)
 }

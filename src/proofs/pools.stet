@@ -105,7 +105,6 @@ proof fn pool_is_right(
   claim pool.is_right(trace, delivery)
 
   prove is_rising(pool.receipts)
-  prove is_rising(pool.sends)
   prove every receipt in pool.receipts {
     receipt < trace.steps.size and trace.steps[receipt].action == :receive(message, attempt)
   }
@@ -115,9 +114,6 @@ proof fn pool_is_right(
   }
 
   prove every receipt in pool.receipts { (pool.sharing is :open) == lacks_send(trace, receipt) }
-  prove every receipt in pool.receipts {
-    every send in pool.sends { is_available(trace, delivery, send, receipt) }
-  }
 
   prove every receipt in pool.receipts {
     every send in 0..trace.steps.size {
