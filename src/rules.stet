@@ -6,6 +6,7 @@ import ./influence
 import ./logs { Logs }
 import ./pairing
 import ./pools { Delivery }
+import ./precedence
 import ./runs { Run, can_be_explained, must_precede }
 import ./trace { Trace }
 import ./wording { Line }
@@ -20,6 +21,30 @@ pub proof fn refuses_just_contradictions(logs: Logs, assumed: Delivery) {
 
   if History.of(logs, assumed) returns history {
     pairing.has_explanation(history.causes.pairing, logs.trace())
+  }
+}
+
+// Rules 1 and 2. The rows keep each log's order, and put each event below all that must precede it.
+pub proof fn rows_follow_causes(history: History, trace: Trace, first: Size, second: Size) {
+  spec causes = history.causes
+
+  require history.is_of(trace), first < trace.steps.size, second < trace.steps.size, first != second
+
+  claim causes.order.rows.size == trace.steps.size
+  claim if first < second and trace.steps[first].machine == trace.steps[second].machine {
+    causes.order.rows[first] < causes.order.rows[second]
+  }
+
+  claim if must_precede(trace, causes.pairing.delivery, first, second) {
+    causes.order.rows[first] < causes.order.rows[second]
+  }
+
+  // The rows are one of the timings that the causes allow.
+  pairing.precedence_is_exact(causes.pairing, trace, first, second)
+  if must_precede(trace, causes.pairing.delivery, first, second) {
+    precedence.leads_forward_in_time(
+      causes.pairing.precedence.order, causes.order.rows, first, second,
+    )
   }
 }
 
