@@ -56,6 +56,14 @@ pub fn all(history: History) -> List<Arrow> {
   spec pairing = history.causes.pairing
   claim every arrow in result { is_fair(arrow, pairing, order) }
 
+  // No receipt's arrows are left out.
+  claim every receipt in order.events {
+    if history.action(receipt) is :receive(_, _)
+        and into(receipt, pairing, order) returns its_arrows {
+      every arrow in its_arrows { result.has(arrow) }
+    }
+  }
+
   // A receipt has an arrow if any of its candidates is above it.
   claim every receipt in order.events {
     if history.action(receipt) is :receive(_, _) and has_candidate_above(receipt, pairing, order) {
