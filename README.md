@@ -37,14 +37,24 @@ Give one file for each machine. The machine is named after the file (`switch` fo
 
 ## What's proved, and what's tested
 
-Proved, for every input:
-- The order has every event exactly once, keeps each machine's own order, and puts each receipt after the send that it has to wait for. Choosing that send is only tested.
-- One event is found to precede another exactly when a chain of such waits, and of steps on one machine, leads from the first to the second.
-- An arrow between two events always goes from an earlier row to a later one. Turning rows into pixels is only tested.
-- Changing the timestamps in the parsed logs changes no order, pairing or influence.
-- Two steps of pairing: the search for attempts that were sent too late for a receipt finds just those, and the count of attempts that earlier receipts used up never rules out the true one. Putting those steps together is only tested.
+An *explanation* of the logs gives each event a true time, in its log's order, and each receipt an earlier send that matches it, or one that the logs show to be missing. It uses no send twice, unless the output says that it allows repeats. src/runs.stet defines this, and src/rules.stet has the main claims.
+
+Proved, for any logs that the reader accepts:
+- The order has every event exactly once, keeps each machine's own order, and puts each event below all that come before it in every explanation.
+- Every arrow and stub is drawn from a higher point to a lower one.
+- Every receipt is given an arrow or a stub. It gets an arrow from each attempt above it that it could be, or from the first and last if there are more than six.
+- If two explanations give a receipt different sends, it's described as ambiguous and its arrows are dashed. A solid arrow, or the words "sent at", name the send that it has in every explanation.
+- A send that arrives in any explanation isn't called lost, in its line or by a stub. One whose line says nothing of its fate arrives in all of them.
+- An event counts as having come before the selected one exactly when it does so in every explanation.
+- Whatever influences the selected event in any explanation is chosen for shading. Nothing is chosen that must come after it, or from which no chain of possible messages leads to it.
+- Logs are refused as contradictory exactly when they have no explanation, even with repeats. Where the search for an order gives up, the receipts that it blames wait for each other in a circle.
+- Changing the timestamps in the parsed logs changes no order, pairing or influence, nor whether the logs are refused and for which lines.
+
+The proofs start at the parsed events. Apart from the direction of arrows, they stop at each event's row, words, arrows and shade, before those become SVG or a table. They're about runs that finish, so they don't rule out a crash or a hang.
 
 Only tested:
-- Which receipts are ambiguous, which messages are lost, what comes first however the receipts are paired, and which logs are contradictory. On random small logs, these equal the answers of a model that tries every pairing.
-- The shading covers every influence that the model finds, and nothing that must come after the event. Amber can cover a little too much: with three or more machines, a chain through several ambiguous receipts may need pairings that exclude each other.
-- Reading logs, the wording, the SVG's geometry at up to 10,000 events, and clicking in Chromium.
+- That the program is no vaguer than it has to be. The proofs would allow it to call a sure receipt ambiguous, to say "maybe lost" where it could tell, to count an impossible pairing as possible, or to allow repeats when it needn't. On random small logs, all of these equal the answers of a model that tries every pairing.
+- That amber is just what a chain of possible messages reaches. That can be a little too much: with three or more machines, a chain through several ambiguous receipts may need pairings that exclude each other.
+- The finished SVG and table. Tests read them back for random small logs, and check each arrow, stub, question mark, verdict and mark, and the shade's color on the lanes and behind the text. A script checks rows and arrows at up to 10,000 events, and another clicks in Chromium.
+- The summary below the chart, the attempts that an ambiguous receipt lists, and the wording of a contradiction.
+- Turning lines into events and their labels, the options, and that `--out` never overwrites a log.
