@@ -196,6 +196,7 @@ pub fn combine(logs: [Log], payment: Payment) -> Logs {
 
   var machines = List<Text>(), events = List<Event>()
   for machine, log in logs {
+    // No two logs have one name, so a later log has none of the same sends or receipts.
     invariant are_well_formed(events)
     invariant every event in events {
       event.machine < machine and event.entry.action.is_by(machines[event.machine])
