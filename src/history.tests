@@ -1,7 +1,21 @@
 import time
 import ./model { Faults }
 import ./picture { Picture }
-import ./samples { history_of, written_and_read }
+import ./samples { history_of, logs_of, written_and_read }
+import ./schedule { Deadlock }
+
+test "a retry that the sender's log lacks still arrives after the attempt before it left" {
+  logs = logs_of(["b: recv m from a attempt=2", "a: note; send m to b"])
+  causes = History.of(logs, :at_most_once).causes
+  expect causes.order.events == [1, 2, 0]
+  expect causes.influence.bearing(2, 0) == :certain
+}
+
+test "a missing attempt doesn't excuse a reply that comes before the first attempt" {
+  receiver: Str = each("b: recv m from a attempt=2; send ok to a", "b: recv m from a; send ok to a")
+  logs = logs_of(["a: recv ok from b; send m to b; send m to b attempt=3", receiver])
+  expect History.of(logs, :at_most_once) fails Deadlock { receipts: [0, 3] }
+}
 
 test "setting the clocks at random changes no cause" (seed: u64, faults: Faults, times: [u32; 20]) {
   history = history_of(model.random_trace(seed, 20, faults)) else return
