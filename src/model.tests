@@ -67,7 +67,11 @@ fn world_of(trace: Trace, sources: Map<Int, Int?>) -> World? {
     for earlier in 0..count {
       is_step = earlier < later and trace.steps[earlier].machine == step.machine
       is_message = sources.has(later) and sources[later] == earlier
-      if is_step or is_message { before[later] |= u64(1) << earlier }
+      is_earlier_attempt = trace.steps[earlier].action is :send(sent, attempt)
+        and step.action is :receive(received, named)
+        and sent == received
+        and attempt <= (named else 1)
+      if is_step or is_message or is_earlier_attempt { before[later] |= u64(1) << earlier }
     }
   }
 

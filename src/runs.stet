@@ -12,6 +12,7 @@ pub spec fn Run.explains(self, trace: Trace, delivery: Delivery) -> Bool {
     and @sources.size == trace.steps.size
     and @keeps_log_order(trace)
     and @has_real_sources(trace)
+    and @keeps_attempt_order(trace)
     and (delivery is :repeatable or @has_no_repeats(trace))
 }
 
@@ -78,6 +79,30 @@ pub spec fn Run.has_real_sources(self, trace: Trace) -> Bool {
       none => not trace.is_receipt(event) or lacks_send(trace, event)
     }
   }
+}
+
+// A send that isn't logged still took its turn among its message's attempts.
+pub spec fn Run.keeps_attempt_order(self, trace: Trace) -> Bool {
+  require @times.size == trace.steps.size, @sources.size == trace.steps.size
+
+  every receipt, source in @sources {
+    every send in 0..@times.size {
+      if source is none and is_no_later_attempt(trace, send, receipt) {
+        @times[send] < @times[receipt]
+      }
+    }
+  }
+}
+
+// Whether the send is of the receipt's message, and its number is at most the receipt's. A receipt
+// that names no attempt is of the first or a later one.
+pub spec fn is_no_later_attempt(trace: Trace, send: Int, receipt: Int) -> Bool {
+  0 <= send < trace.steps.size
+    and 0 <= receipt < trace.steps.size
+    and trace.steps[send].action is :send(sent, attempt)
+    and trace.steps[receipt].action is :receive(received, named)
+    and sent == received
+    and attempt <= (named else 1)
 }
 
 // No two receipts come from one send, or name one attempt.
