@@ -37,7 +37,7 @@ Give one file for each machine. The machine is named after the file (`switch` fo
 
 ## What's proved, and what's tested
 
-An *explanation* of the logs gives each event a true time, in its log's order, and each receipt an earlier send that matches it, or one that the logs show to be missing. It uses no send twice, unless the output says that it allows repeats. src/runs.stet defines this, and src/rules.stet has the main claims.
+An *explanation* of the logs gives each event a true time, in its log's order, and each receipt an earlier send that matches it, or one that the logs show to be missing. A missing send follows its message's logged attempts with lower numbers, or attempt 1 if its own number isn't known. An explanation uses no send twice, unless the output says that it allows repeats. src/runs.stet defines this, and src/rules.stet has the main claims.
 
 Proved, for any logs that the reader accepts:
 - The order has every event exactly once, keeps each machine's own order, and puts each event below all that come before it in every explanation.

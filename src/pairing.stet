@@ -51,7 +51,7 @@ pub spec fn Pairing.sends_for(self, receipt: Int) -> [Size] {
 pub spec fn Pairing.is_open(self, receipt: Int) -> Bool {
   @origins.get(receipt) is some(origin)
     and @pools.get(origin.pool) is some(pool)
-    and pool.sharing is :open
+    and pool.sharing is :open(_)
 }
 
 // If the logs can't be explained by single deliveries, this allows repeated ones. It fails with a
@@ -194,7 +194,7 @@ fn Pairing.pair(edit self, pool_index: Size, pool: Pool) {
   delivered = match pool.sharing {
     :exclusive => used[reaches.size]
     :common => if reaches[0] == 1 { 1 } else { 0 }
-    :open => 0
+    :open(_) => 0
   }
 
   // When attempts can repeat, a send may be in a second pool, which mustn't undo its delivery.
@@ -283,7 +283,7 @@ pub fn Pairing.candidates(self, receipt: Size) -> [Size] {
 pub fn Pairing.may_be_unlogged(self, receipt: Size) -> Bool {
   claim result == @is_open(receipt)
 
-  @pools[@origin(receipt).pool].sharing is :open
+  @pools[@origin(receipt).pool].sharing is :open(_)
 }
 
 pub fn Pairing.is_ambiguous(self, receipt: Size) -> Bool {

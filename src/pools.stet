@@ -1,7 +1,7 @@
 // Groups the sends and receipts by message, and then by which receipts could share which sends.
 part proofs/pools
 
-import ./runs { Run, lacks_send, matches, names_attempt, reads_alike }
+import ./runs { Run, is_no_later_attempt, lacks_send, matches, names_attempt, reads_alike }
 import ./trace { Attempt, Message, Step, Trace }
 
 // How often the network may deliver a single attempt.
@@ -13,7 +13,9 @@ pub data Exchange { sends: List<(Size, Attempt)>, receipts: List<(Size, Attempt?
 pub type Sharing =
   | exclusive  // Each receipt comes from a different one of the sends.
   | common     // Each receipt comes from one of the sends, and several may come from the same one.
-  | open       // A receipt may also come from a send that's missing from the logs.
+  // A receipt may also come from a send that's missing from the logs. Attempts leave in the order
+  // of their numbers, and `after` is the last logged one that has to have left by then.
+  | open(after: Size?)
 
 // Receipts that choose among the same sends. Both lists are in the order of their logs.
 pub data Pool { sends: List<Size>, receipts: List<Size>, sharing: Sharing }
@@ -27,13 +29,14 @@ pub spec fn Pool.is_right(self, trace: Trace, delivery: Delivery) -> Bool {
     and match @sharing {
       :exclusive => delivery is :at_most_once and @receipts.size <= @sends.size
       :common => delivery is :repeatable
-      :open => true
+      :open(_) => true
     }
 }
 
 pub spec fn Pool.is_right_for(self, trace: Trace, delivery: Delivery, receipt: Size) -> Bool {
   trace.is_receipt(receipt)
-    and (@sharing is :open) == lacks_send(trace, receipt)
+    and (@sharing is :open(_)) == lacks_send(trace, receipt)
+    and (if @sharing is :open(after) { is_last_to_leave(trace, after, receipt) })
     and (every other in @receipts { reads_alike(trace, receipt, other) })
     and (every other in 0..trace.steps.size {
       if reads_alike(trace, receipt, other) { @receipts.has(other) }
@@ -43,6 +46,13 @@ pub spec fn Pool.is_right_for(self, trace: Trace, delivery: Delivery, receipt: S
       if is_available(trace, delivery, send, receipt) { @sends.has(send) }
     })
     and (delivery is :repeatable or not names_attempt(trace, receipt) or @receipts.size == 1)
+}
+
+pub spec fn is_last_to_leave(trace: Trace, after: Size?, receipt: Int) -> Bool {
+  (if after is some(last) { is_no_later_attempt(trace, last, receipt) })
+    and every send in 0..trace.steps.size {
+      if is_no_later_attempt(trace, send, receipt) { after is some(last) and send <= last }
+    }
 }
 
 // If an attempt arrives at most once, a receipt that names it leaves none for one that doesn't.
@@ -171,7 +181,7 @@ fn Exchange.pools(self, delivery: Delivery) -> List<Pool>? {
     if sharing is :exclusive and receipts.size > 1 { return none }
     pools.push(match logged.get(attempt) {
       some(send) => Pool { sends: [send], receipts, sharing }
-      none => Pool { sends: [], receipts, sharing: :open }
+      none => Pool { sends: [], receipts, sharing: :open(@last_send_up_to(attempt)) }
     })
 
     prove @has_pool(pools[pools.size - 1], attempt, delivery)
@@ -181,11 +191,21 @@ fn Exchange.pools(self, delivery: Delivery) -> List<Pool>? {
     .filter(((_, attempt)) => sharing is :common or not named.has(attempt))
     .map(((send, _)) => send)
 
-  rest = Pool { sends, receipts: unnamed, sharing: if @lacks_sends() { :open } else { sharing } }
+  rest = Pool {
+    sends,
+    receipts: unnamed,
+    sharing: if @lacks_sends() { :open(@last_send_up_to(1)) } else { sharing },
+  }
+
   if rest.sharing is :exclusive and rest.receipts.size > rest.sends.size { return none }
   prove @has_pool(rest, none, delivery)
   pools.push(rest)
   pools
+}
+
+fn Exchange.last_send_up_to(self, attempt: Attempt) -> Size? {
+  (send, _) = try @sends.last_where(((_, number)) => number <= attempt)
+  send
 }
 
 // Whether the logs show that an attempt was made which the sender's log doesn't have. Attempts'
@@ -202,6 +222,6 @@ pub fn Pool.cause(self, index: Size) -> Size? {
   match @sharing {
     :exclusive => @sends[index]
     :common => @sends[0]
-    :open => none
+    :open(after) => after
   }
 }

@@ -34,15 +34,15 @@ test "too many receipts need repeated delivery" {
 }
 
 test "a pool is open if the logs show that a send is missing" {
-  expect pools_of(["b: recv m from a"], :at_most_once) == [pool([], [0], :open)]
+  expect pools_of(["b: recv m from a"], :at_most_once) == [pool([], [0], :open(none))]
   expect pools_of(["a: send m to b attempt=2", "b: recv m from a"], :at_most_once)
-    == [pool([0], [1], :open)]
+    == [pool([0], [1], :open(none))]
   expect pools_of([twice, "b: recv m from a attempt=3; recv m from a"], :at_most_once)
-    == [pool([], [2], :open), pool([0, 1], [3], :open)]
+    == [pool([], [2], :open(1)), pool([0, 1], [3], :open(0))]
 }
 
 test "the second receipt follows the second send only if they can't share the first" {
   expect pool([4, 5], [8, 9], :exclusive).cause(1) == 5
   expect pool([4, 5], [8, 9], :common).cause(1) == 4
-  expect pool([4, 5], [8, 9], :open).cause(1) is none
+  expect pool([4, 5], [8, 9], :open(none)).cause(1) is none
 }

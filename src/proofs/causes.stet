@@ -24,7 +24,7 @@ spec fn is_cause_at(pool: Pool, index: Int, cause: Size?) -> Bool {
   match pool.sharing {
     :exclusive => 0 <= index < pool.sends.size and cause == pool.sends[index]
     :common => pool.sends.size > 0 and cause == pool.sends[0]
-    :open => cause is none
+    :open(after) => cause == after
   }
 }
 
@@ -49,6 +49,10 @@ spec fn is_used_by(pool: Pool, run: Run) -> Bool {
     and is_in_time_order(pool.sends, run.times)
     and is_in_time_order(pool.receipts, run.times)
     and (every receipt in pool.receipts { has_source_in(pool, run, receipt) })
+    and (if pool.sharing is :open(some(after)) {
+      after < run.times.size
+        and every receipt in pool.receipts { run.times[after] < run.times[receipt] }
+    })
     and (pool.sharing is not :exclusive
       or pool.receipts.all_distinct(receipt => run.sources.get(receipt)))
 }
@@ -57,7 +61,7 @@ spec fn has_source_in(pool: Pool, run: Run, receipt: Size) -> Bool {
   receipt < run.sources.size and receipt < run.times.size and match run.sources[receipt] {
     some(send) =>
       pool.sends.has(send) and send < run.times.size and run.times[send] < run.times[receipt]
-    none => pool.sharing is :open
+    none => pool.sharing is :open(_)
   }
 }
 
@@ -129,9 +133,15 @@ proof fn runs_keep_causes(
   }
 }
 
-// The run in which the events happen at these times, and each receipt comes from its cause.
-spec fn run_of(nodes: [Node], times: [Size]) -> Run {
-  Run { times, sources: nodes.map(node => node.cause) }
+// The run in which the events happen at these times, and each receipt comes from its cause, or
+// from a missing send if it may.
+spec fn run_of(trace: Trace, nodes: [Node], times: [Size]) -> Run {
+  Run { times, sources: range_list(0, nodes.size).map(event => source_of(trace, nodes, event)) }
+}
+
+spec fn source_of(trace: Trace, nodes: [Node], event: Int) -> Size? {
+  if trace.is_receipt(event) and runs.lacks_send(trace, event) { return none }
+  (try nodes.get(event)).cause
 }
 
 proof fn causes_explain(
@@ -145,9 +155,9 @@ proof fn causes_explain(
     are_right(found, trace, delivery),
     are_nodes_of(nodes, trace, found)
   require is_timing(nodes, times)
-  claim run_of(nodes, times).explains(trace, delivery)
+  claim run_of(trace, nodes, times).explains(trace, delivery)
 
-  spec run = run_of(nodes, times)
+  spec run = run_of(trace, nodes, times)
   prove run.keeps_log_order(trace)
   prove run.has_real_sources(trace)
   if delivery is :at_most_once {
@@ -173,6 +183,7 @@ proof fn causes_differ(trace: Trace, found: [Pool], first: Int, second: Int, sen
   require are_right(found, trace, :at_most_once),
     has_cause(found, first, send),
     has_cause(found, second, send)
+  require not runs.lacks_send(trace, first), not runs.lacks_send(trace, second)
   claim first == second
 
   prove every pool in found {

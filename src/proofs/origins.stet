@@ -44,7 +44,7 @@ spec fn is_sure_to_arrive(order: Schedule, pool: Pool, send: Size) -> Bool {
       :exclusive => any count: Size { index < count and is_used_up(order, pool, count) }
       :common =>
         index == 0 and pool.receipts.size > 0 and is_reach(order, pool, pool.receipts[0], 1)
-      :open => false
+      :open(_) => false
     }
   }
 }
@@ -196,13 +196,11 @@ pub proof fn cause_is_a_candidate(pairing: Pairing, trace: Trace, receipt: Size)
   require pairing.is_of(trace), trace.is_receipt(receipt)
 
   spec order = pairing.precedence.order
-  claim match order.nodes[receipt].cause {
-    some(send) => pairing.sends_for(receipt).has(send)
-    none => pairing.is_open(receipt)
-  }
+  claim pairing.is_open(receipt)
+    or (order.nodes[receipt].cause is some(send) and pairing.sends_for(receipt).has(send))
 
   causes_explain(trace, pairing.delivery, pairing.pools, order.nodes, order.rows)
-  source_is_a_candidate(pairing, trace, run_of(order.nodes, order.rows), receipt)
+  source_is_a_candidate(pairing, trace, run_of(trace, order.nodes, order.rows), receipt)
 }
 
 pub proof fn candidates_are_in_order(pairing: Pairing, trace: Trace, receipt: Size) {

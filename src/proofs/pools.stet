@@ -41,17 +41,17 @@ spec fn Exchange.has_pool(self, pool: Pool, attempt: Attempt?, delivery: Deliver
     and match pool.sharing {
       :exclusive => delivery is :at_most_once and pool.receipts.size <= pool.sends.size
       :common => delivery is :repeatable
-      :open => true
+      :open(after) => after == @last_send_up_to(attempt else 1)
     }
     and match attempt {
       some(number) => (delivery is :repeatable or pool.receipts.size == 1)
-        and if pool.sharing is :open {
+        and if pool.sharing is :open(_) {
           pool.sends.size == 0 and every send in @sends { send.1 != number }
         } else {
           pool.sends.size == 1
             and any send in @sends { send.0 == pool.sends[0] and send.1 == number }
         }
-      none => (pool.sharing is :open) == @lacks_sends() and @has_free_sends(pool.sends, delivery)
+      none => (pool.sharing is :open(_)) == @lacks_sends() and @has_free_sends(pool.sends, delivery)
     }
 }
 
@@ -113,7 +113,7 @@ proof fn pool_is_right(
     if step.action == :receive(message, attempt) { pool.receipts.has(event) }
   }
 
-  prove every receipt in pool.receipts { (pool.sharing is :open) == lacks_send(trace, receipt) }
+  prove every receipt in pool.receipts { (pool.sharing is :open(_)) == lacks_send(trace, receipt) }
 
   prove every receipt in pool.receipts {
     every send in 0..trace.steps.size {
