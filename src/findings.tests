@@ -35,6 +35,14 @@ test "says what's missing from the logs, and calls nothing lost for it" {
     == ["m from a to b was received once. An attempt is missing from the log of a."]
 }
 
+test "a message isn't said to be sent once when its numbers show retries" {
+  expect found_in(["a: send m to b attempt=3", "b: recv m from a attempt=3"]) == [
+    "m from a to b was sent at least 3 times and received once. Some attempts are missing from the log of a.",
+  ]
+  expect found_in(["b: recv m from a attempt=2"])[0]
+    == "m from a to b was sent at least twice and received once."
+}
+
 test "reports the worst disagreement of two clocks, and a clock that went back" {
   var logs = logs_of(["a: send m to b; send n to b", "b: recv m from a; recv n from a; note"])
   for event, seconds in [10, 20, 9, 15, 12] {

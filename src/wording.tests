@@ -12,6 +12,12 @@ test "says what became of each send, and where each receipt came from" {
     == ["", "lost", "receiver has no log", "sent at a:1", "send isn't logged"]
 }
 
+test "a retry that only its receiver logged is shown with its number" {
+  history = History.of(logs_of(["a: send m to b", "b: recv m from a attempt=2"]), :at_most_once)
+  expect line(history, 1).verdict?.text == "send isn't logged"
+  expect line(history, 1).deed == "receive m from a, attempt 2"
+}
+
 test "an ambiguous receipt names its attempts" {
   (sender, verdict): (Text, Text) = each(
     ("send m to b;".repeat(3), "ambiguous: attempt 1, 2 or 3"),
