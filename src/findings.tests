@@ -93,6 +93,24 @@ test "lists as lost just what no explanation delivers" (seed: u32, faults: Fault
   }
 }
 
+test "every attempt that any line names is in its message's count" (seed: u64, faults: Faults) {
+  trace = model.random_trace(seed, 30, faults)
+  texts = of(history_of(trace) else return).map(finding => finding.text)
+  var highest = Map<Message, Int>()
+  for step in trace.steps {
+    if step.action is :send(message, attempt) | :receive(message, some(attempt)) and attempt > 1 {
+      highest[message] = max(highest.get(message) else 0, attempt)
+    }
+  }
+
+  for message, count in highest {
+    logged = trace.steps.count(step => step.action is :send(other, _) and other == message)
+    hedge = if logged < count { "at least " } else { "" }
+    start = "{message.name} from {message.from} to {message.to} was sent {hedge}{times(count)}"
+    expect texts.any(text => text.starts_with(start))
+  }
+}
+
 test "a clock is blamed only for an order that every explanation has" (seed: u32, faults: Faults) {
   for run in 0..10 {
     trace = model.random_trace(u64(seed) * 10 + u64(run), 12, faults)

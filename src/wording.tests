@@ -51,6 +51,17 @@ test "an ambiguous receipt names every attempt that it has in some explanation" 
   }
 }
 
+test "every retry's number is in its own line, or in its send's" (seed: u64, faults: Faults) {
+  trace = model.random_trace(seed, 30, faults)
+  history = history_of(trace) else return
+  for event, step in trace.steps {
+    if step.action is :send(message, attempt) | :receive(message, some(attempt)) and attempt > 1 {
+      shown = trace.steps.find_where(other => other.action == :send(message, attempt)) else event
+      expect line(history, shown).deed.ends_with(", attempt {attempt}")
+    }
+  }
+}
+
 fn refusal(texts: [Str]) -> Text? {
   logs = logs_of(texts)
   _ = History.of(logs, :at_most_once) catch deadlock { return contradiction(logs, deadlock) }
