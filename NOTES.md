@@ -21,6 +21,7 @@
 - A machine that's mentioned but has no log gets a dashed lane, and nothing sent to it is called lost.
 - If attempts' numbers show that the sender's log is missing one, a receipt with no number may be from the missing send.
 - A message's attempts leave in the order of their numbers, logged or not. So a receipt of a missing attempt comes after the logged attempts with lower numbers, and a receipt with no number comes after attempt 1, even where no arrow joins them.
+- Retries that the sender's log lacks are counted too, up to the highest number in any log, as in "sent at least 3 times". A receipt of one shows its number.
 - A receipt whose send may not be logged could have been influenced by any event that doesn't have to follow it.
 - Logs that no pairing explains, such as a reply received before its request was sent, are refused, with the lines that conflict.
 - A machine can't send a message to itself.

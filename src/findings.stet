@@ -31,15 +31,21 @@ fn about_message(history: History, message: Message, exchange: Exchange) -> Find
   machines = history.logs.machines
   has_receiver = machines.has(message.to)
   lacks_sends = machines.has(message.from) and exchange.lacks_sends()
+  highest = exchange.highest_attempt()
   sends = exchange.sends.map(((send, _)) => send)
   lost = sends.filter(send => history.causes.pairing.fate(send) is :lost)
   uncertain = sends.filter(send => history.causes.pairing.fate(send) is :uncertain)
-  if sends.size <= 1 and exchange.receipts.size <= 1 and lost.is_empty() and not lacks_sends {
+  if highest == 1 and exchange.receipts.size <= 1 and lost.is_empty() and not lacks_sends {
     return none
   }
 
   var counts = List<Text>()
-  if not sends.is_empty() { counts.push("sent {times(sends.size)}") }
+  if highest == sends.size {
+    counts.push("sent {times(highest)}")
+  } else if highest > 1 {
+    counts.push("sent at least {times(highest)}")
+  }
+
   if has_receiver { counts.push(received(exchange.receipts.size)) }
 
   var text = "{message.name} from {message.from} to {message.to} was {counts.join(" and ")}."
@@ -49,7 +55,8 @@ fn about_message(history: History, message: Message, exchange: Exchange) -> Find
   }
 
   if lacks_sends {
-    text.add(" An attempt is missing from the log of {message.from}.")
+    subject = if highest - sends.size == 1 { "An attempt is" } else { "Some attempts are" }
+    text.add(" {subject} missing from the log of {message.from}.")
   }
 
   Finding { tone: if lost.is_empty() { :doubt } else { :loss }, text }
@@ -59,7 +66,7 @@ fn received(count: Size) -> Text {
   if count == 0 { "never received" } else { "received {times(count)}" }
 }
 
-fn times(count: Size) -> Text {
+fn times(count: Int) -> Text {
   match count {
     1 => "once"
     2 => "twice"

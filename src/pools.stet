@@ -210,10 +210,19 @@ fn Exchange.last_send_up_to(self, attempt: Attempt) -> Size? {
 
 // Whether the logs show that an attempt was made which the sender's log doesn't have. Attempts'
 // numbers rise from 1, so one that's above the count of sends means that some were skipped.
-pub fn Exchange.lacks_sends(self) -> Bool {
-  @sends.is_empty()
-    or @sends.any(((_, attempt)) => attempt > @sends.size)
-    or @receipts.any(((_, attempt)) => attempt is some(number) and number > @sends.size)
+pub fn Exchange.lacks_sends(self) -> Bool { @highest_attempt() > @sends.size }
+
+pub fn Exchange.highest_attempt(self) -> Attempt {
+  claim every send in @sends { send.1 <= result }
+  claim every receipt in @receipts { (receipt.1 else 1) <= result }
+  claim result == 1
+    or (any send in @sends { send.1 == result })
+    or any receipt in @receipts { receipt.1 == result }
+
+  var highest: Attempt = 1
+  for (_, attempt) in @sends { highest = max(highest, attempt) }
+  for (_, attempt) in @receipts { highest = max(highest, attempt else 1) }
+  highest
 }
 
 // The send that has to have left before this receipt, whichever send it came from. The first three

@@ -17,6 +17,10 @@ pub fn line(history: History, event: Size) -> Line {
     :send(message, 1) => ("send {message.name} to {message.to}", fate(history, event))
     :send(message, attempt) =>
       ("retry {message.name} to {message.to}, attempt {attempt}", fate(history, event))
+    // With no logged send, this is the only line that can give the retry's number.
+    :receive(message, some(attempt))
+      if attempt > 1 and history.causes.pairing.may_be_unlogged(event) =>
+        ("receive {message.name} from {message.from}, attempt {attempt}", origin(history, event))
     :receive(message, _) => ("receive {message.name} from {message.from}", origin(history, event))
     :note => ("", none)
   }
