@@ -25,6 +25,16 @@ test "of two retries that cross, only one can be drawn" {
   expect drawn(texts) == ([(0, 4), (3, 1), (5, 1)], [(2, :to_unknown)])
 }
 
+test "retries that cross don't cost a third machine its arrow" {
+  (arrows, _) = drawn([
+    "a: send m to b; send x to c; recv n from b; send m to b; send x to c",
+    "b: send n to a; recv m from a; send n to a",
+    "c: note; recv x from a",
+  ])
+
+  expect arrows.has((1, 9)) and arrows.has((4, 9))
+}
+
 test "a storm of retries is drawn by its first and last" {
   (arrows, ends) = drawn(["a:" + "send m to b;".repeat(7), "b: recv m from a"])
   expect arrows == [(0, 7), (6, 7)] and ends.size == 5
