@@ -58,3 +58,34 @@ test "every send and receipt is drawn, and a solid arrow is a sure one" (
     expect history.causes.pairing.precedence.precedes(arrow.send, arrow.receipt)
   }
 }
+
+// The events from which steps on one machine and possible pairings lead to this one.
+fn upstream(history: History, event: Size) -> Set<Size> {
+  events = history.logs.events
+  var found = Set<Size>(), pending: List<Size> = [event]
+  while pending.pop() is some(next) {
+    if not found.add(next) { continue }
+    if next > 0 and events[next - 1].machine == events[next].machine { pending.push(next - 1) }
+    if history.action(next) is :receive(_, _) {
+      pending.extend(history.causes.pairing.candidates(next))
+    }
+  }
+
+  found
+}
+
+test "an attempt is below its possible receipt only if that receipt may lead to it" (
+  seed: u32,
+  faults: Faults,
+) {
+  for run in 0..10 {
+    history = history_of(model.random_trace(u64(seed) * 10 + u64(run), 40, faults)) else continue
+    rows = history.causes.order.rows
+    for receipt in history.causes.order.events {
+      if history.action(receipt) is not :receive(_, _) { continue }
+      for send in history.causes.pairing.candidates(receipt) {
+        expect rows[send] < rows[receipt] or upstream(history, send).has(receipt)
+      }
+    }
+  }
+}
