@@ -25,5 +25,5 @@
 - A receipt whose send may not be logged could have been influenced by any event that doesn't have to follow it.
 - Logs that no pairing explains, such as a reply received before its request was sent, are refused, with the lines that conflict.
 - A machine can't send a message to itself.
-- An ambiguous receipt has a dashed arrow from each attempt that it could be, with two exceptions. With more than six, only the first and last are drawn. When retries cross, an attempt that's lower on the page than the receipt has no arrow to it. The receipt's text and shading still cover them all.
+- An ambiguous receipt has a dashed arrow from each attempt that it could be, with two exceptions. With more than six, only the first and last are drawn. When retries cross, so that the receipt may itself lead to one of its attempts, that attempt may be lower on the page, and then has no arrow to it. The receipt's text and shading still cover them all.
 - `--out` never overwrites one of the logs.

@@ -59,13 +59,14 @@ test "every send and receipt is drawn, and a solid arrow is a sure one" (
   }
 }
 
-// The events from which steps on one machine and possible pairings lead to this one.
+// The events from which steps on one machine, causes and possible pairings lead to this one.
 fn upstream(history: History, event: Size) -> Set<Size> {
   events = history.logs.events
   var found = Set<Size>(), pending: List<Size> = [event]
   while pending.pop() is some(next) {
     if not found.add(next) { continue }
     if next > 0 and events[next - 1].machine == events[next].machine { pending.push(next - 1) }
+    if history.causes.order.nodes[next].cause is some(send) { pending.push(send) }
     if history.action(next) is :receive(_, _) {
       pending.extend(history.causes.pairing.candidates(next))
     }

@@ -74,6 +74,9 @@ pub fn Schedule.of(take nodes: List<Node>) -> Schedule {
     if previous(nodes, event) is none { heads.push(event) }
   }
 
+  // The same nodes, but with every preference made binding.
+  strict = nodes.map(node => Node { machine: node.machine, cause: node.preferred else node.cause })
+
   while events.size < nodes.size {
     invariant every row, event in events { event < rows.size and rows[event] == row }
     invariant every event, place in rows {
@@ -97,8 +100,13 @@ pub fn Schedule.of(take nodes: List<Node>) -> Schedule {
     }
 
     ready = heads.filter(event => is_ready(nodes, rows, event))
-    next = ready.min_by(event => urgency(nodes, rows, event, events.last()))
-      else fail find_deadlock(nodes, heads)
+
+    // If they'd all rather wait, some are in a circle. One of those gives way, so the rest needn't.
+    is_stalled = ready.all(event => is_waiting(rows, nodes[event].preferred))
+    circle: List<Size> = if is_stalled { find_deadlock(strict, heads).receipts } else { [] }
+    next = ready.min_by(
+      event => (not circle.has(event), urgency(nodes, rows, event, events.last()))
+    ) else fail find_deadlock(nodes, heads)
 
     rows[next] = events.size
     events.push(next)
