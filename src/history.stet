@@ -30,6 +30,7 @@ pub spec fn Causes.are_of(self, trace: Trace) -> Bool {
 pub fn History.of(take logs: Logs, assumed: Delivery) -> History {
   spec trace = (old logs).trace()
   claim if succeeds { result.logs == old logs }
+  claim if succeeds and assumed is :repeatable { result.causes.pairing.delivery is :repeatable }
   claim if succeeds and trace.is_well_formed() { result.is_of(trace) }
   claim if fails and trace.is_well_formed() { not can_be_explained(trace, :repeatable) }
 

@@ -35,6 +35,7 @@ pub spec fn Pairing.is_of(self, trace: Trace) -> Bool {
       if trace.is_receipt(receipt) { @is_paired(receipt) }
     })
     and @has_real_deliveries(trace)
+    and @has_observed_losses(trace)
 }
 
 // The same as `candidates`, but with a value for any event.
@@ -92,6 +93,8 @@ fn Pairing.from_pools(trace: Trace, found: [Pool], delivery: Delivery) -> Pairin
   precedence = Precedence.of(Schedule.of(nodes), trace.machines.size)
   var pairing = Pairing { delivery, precedence, pools: found }
   for event, step in trace.steps {
+    invariant pairing.has_observed_losses(trace)
+
     if step.action is :send(message, _) {
       pairing.fates[event] = if trace.machines.has(message.to) { :lost } else { :unobserved }
     }
@@ -105,6 +108,7 @@ fn Pairing.from_pools(trace: Trace, found: [Pool], delivery: Delivery) -> Pairin
     }
 
     invariant if is_sound { pairing.has_real_deliveries(trace) }
+    invariant pairing.has_observed_losses(trace)
 
     spec before = pairing
     proof if is_sound {
@@ -163,6 +167,10 @@ fn Pairing.pair(edit self, pool_index: Size, pool: Pool) {
         (old @fates).get(send) == :delivered or is_sure_to_arrive(@precedence.order, pool, send)
       }
     }
+  }
+
+  claim every send, fate in @fates {
+    if fate is :lost | :unobserved { (old @fates).get(send) == fate }
   }
 
   // How many of the sends could have left before each receipt. The rest are consequences of it.

@@ -8,7 +8,7 @@ import ./pairing
 import ./pools { Delivery }
 import ./precedence
 import ./runs { Run, can_be_explained, must_precede }
-import ./trace { Trace }
+import ./trace { Message, Trace }
 import ./wording { Line }
 
 // Logs are refused if nothing explains them, even with repeated deliveries, and only then.
@@ -110,6 +110,21 @@ pub proof fn arrivals_are_not_lost(
   claim not arrows.stubs(history, arrows.all(history)).has((send, :lost))
 
   pairing.source_is_a_candidate(history.causes.pairing, trace, run, receipt)
+}
+
+// Rule 4. No run delivers a send whose receiver has no log, but that doesn't make it lost. Nor is a
+// loss put down to a missing log when the log is there.
+pub proof fn losses_need_a_log(history: History, trace: Trace, send: Size, message: Message) {
+  require history.is_of(trace),
+    send < trace.steps.size,
+    trace.steps[send].action.is_send_of(message)
+
+  spec has_log = trace.machines.has(message.to)
+  claim if wording.line(history, send) returns line and line.verdict is some(verdict) {
+    verdict.text != if has_log { "receiver has no log" } else { "lost" }
+  }
+
+  claim has_log or not arrows.stubs(history, arrows.all(history)).has((send, :lost))
 }
 
 // No loss is hidden either: a send whose line has no remark on its fate arrived in every run.

@@ -55,6 +55,16 @@ spec fn Pairing.has_real_deliveries(self, trace: Trace) -> Bool {
   }
 }
 
+spec fn Pairing.has_observed_losses(self, trace: Trace) -> Bool {
+  every send, fate in @fates {
+    if fate is :lost | :unobserved {
+      send < trace.steps.size
+        and trace.steps[send].action is :send(message, _)
+        and (fate is :lost) == trace.machines.has(message.to)
+    }
+  }
+}
+
 spec fn is_in_order(pool: Pool, order: Schedule) -> Bool {
   pool.receipts.size == 0
     or (is_one_machine_in_order(order, pool.sends)
