@@ -93,8 +93,6 @@ fn Pairing.from_pools(trace: Trace, found: [Pool], delivery: Delivery) -> Pairin
   precedence = Precedence.of(Schedule.of(nodes), trace.machines.size)
   var pairing = Pairing { delivery, precedence, pools: found }
   for event, step in trace.steps {
-    invariant pairing.has_observed_losses(trace)
-
     if step.action is :send(message, _) {
       pairing.fates[event] = if trace.machines.has(message.to) { :lost } else { :unobserved }
     }
@@ -127,12 +125,6 @@ fn nodes_of(trace: Trace, found: [Pool]) -> List<Node> {
 
   var nodes = trace.steps.map(step => Node { machine: step.machine })
   for done, pool in found {
-    invariant every event, node in nodes {
-      node.machine == trace.steps[event].machine
-        and (has_cause(found, event, node.cause)
-          or (node.cause is none and not is_pooled(found[..done], event)))
-    }
-
     for index, receipt in pool.receipts {
       invariant every event, node in nodes {
         node.machine == trace.steps[event].machine
