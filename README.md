@@ -51,11 +51,12 @@ Proved, for any logs that the reader accepts:
 - Logs are refused as contradictory exactly when they have no explanation, even with repeats. Where the search for an order gives up, the receipts that it blames wait for each other in a circle.
 - Changing the timestamps in the parsed logs changes no order, pairing or influence, nor whether the logs are refused and for which lines.
 
-The proofs start at the parsed events. Apart from the direction of arrows, they stop at each event's row, words, arrows and shade, before those become SVG or a table. They're about runs that finish, so they don't rule out a crash or a hang.
+The proofs start at the parsed events. Apart from the direction of arrows, they stop at each event's row, words, arrows and shade, before those become SVG or a table. They're about runs that finish, so they don't rule out a crash or a hang. An explanation never adds a receipt, so "lost" is only as good as the receiver's log. Nor does it limit how many sends are missing once one is, so incomplete logs can get vaguer answers than they need (see NOTES.md).
 
 Only tested:
 - That the program is no vaguer than it has to be. The proofs would allow it to call a sure receipt ambiguous, to say "maybe lost" where it could tell, to count an impossible pairing as possible, or to allow repeats when it needn't. On random small logs, all of these equal the answers of a model that tries every pairing.
-- That amber is just what a chain of possible messages reaches. That can be a little too much: with three or more machines, a chain through several ambiguous receipts may need pairings that exclude each other.
+- That amber is just what a chain of possible messages reaches. That can be too much: with three or more machines, a chain through several ambiguous receipts may need pairings that exclude each other.
+- That an attempt is below a receipt that it could be, and so has no arrow to it, only where retries cross.
 - The finished SVG and table. Tests read them back for random small logs, and check each arrow, stub, question mark, verdict and mark, and the shade's color on the lanes and behind the text. A script checks rows and arrows at up to 10,000 events, and another clicks in Chromium.
-- The summary below the chart, the attempts that an ambiguous receipt lists, and the wording of a contradiction.
+- The summary below the chart, the attempts' numbers in each line, and the wording of a contradiction.
 - Turning lines into events and their labels, the options, and that `--out` never overwrites a log.
