@@ -5,7 +5,7 @@
 - **What do the logs look like?** The spec gives no format, so README.md defines a small one. Real logs have to be converted to it.
 - **Can the network deliver one attempt twice?** The spec doesn't say. We assume that it can't, unless the logs have no other explanation or `--duplicates` is given. The assumption is then dropped for every message of the payment, and the output says so. So one send with two unnumbered receipts counts as a duplicate, with two solid arrows, though the sender's log might instead lack a retry.
 - **Do messages arrive in the order they were sent?** We assume not, so a retry may overtake the attempt before it.
-- **May amber cover too much?** It leaves nothing out, but can include an event that had no influence, in two cases. When two machines' retries cross, it follows both at once, and so can reach a third machine's message that arrived after the selected event. And a missing attempt 2 is taken to bring news even of what followed attempt 3. Being exact needs a search through the pairings, which can be very slow.
+- **May amber cover too much?** It leaves nothing out, but can include an event that had no influence, in two cases. When two machines' retries cross, it follows both at once, and so can reach a third machine's message that arrived after the selected event. And a missing attempt 2 is taken to bring news even of what followed attempt 3. Being exact about crossings needs a search through the pairings, which can be very slow.
 - **Should missing attempts be counted off against receipts?** Once any attempt is missing, each of its message's unnumbered receipts may be "one that isn't logged", even if the missing numbers are too few or left too late. That can call a sure receipt ambiguous, shade amber for blue, or hide a duplicate delivery. The alternative is to pair the missing numbers as if they were logged.
 
 ## Rules that must always hold
