@@ -53,6 +53,120 @@ test "--duplicates allows that both receipts were of one attempt" with scenarios
   })
 }
 
+test "a request isn't called lost when its reply is missing from the receiver's log"
+    with scenarios {
+  with_logs(() => {
+    write_file(
+      "bank.log",
+      """
+        2027-01-08T09:00:00Z P send pay to switch
+        2027-01-08T09:00:01Z P recv ok from switch
+        """,
+    )
+    write_file("switch.log", "2027-01-08T09:00:00Z P note started")
+    expect run_command("bank.log switch.log --text").stdout == """
+      Payment P
+
+      bank:1    09:00:00Z       send pay to switch [no receipt logged]
+      bank:2    09:00:01Z  +1s  receive ok from switch [send isn't logged]
+      switch:1  09:00:00Z       started
+
+      - pay from bank to switch was sent once. The log of switch is incomplete, and shows no receipt of attempt 1.
+      - ok from switch to bank was received once. An attempt is missing from the log of switch.
+
+      """
+  })
+}
+
+test "a send is still lost if only its sender's log is incomplete" with scenarios {
+  with_logs(() => {
+    write_file(
+      "bank.log",
+      """
+        2027-01-08T09:00:00Z P send pay to switch
+        2027-01-08T09:00:01Z P send pay to switch
+        2027-01-08T09:00:02Z P send pay to switch
+        """,
+    )
+    write_file(
+      "switch.log",
+      """
+        2027-01-08T09:00:03Z P recv pay from bank attempt=2
+        2027-01-08T09:00:04Z P send ok to bank attempt=2
+        """,
+    )
+    expect run_command("bank.log switch.log --text").stdout == """
+      Payment P
+
+      bank:1    09:00:00Z       send pay to switch [no receipt logged]
+      bank:2    09:00:01Z  +1s  retry pay to switch, attempt 2
+      switch:1  09:00:03Z       receive pay from bank [sent at bank:2]
+      switch:2  09:00:04Z  +1s  retry ok to bank, attempt 2 [lost]
+      bank:3    09:00:02Z  +1s  retry pay to switch, attempt 3 [no receipt logged]
+
+      - pay from bank to switch was sent 3 times and received once. The log of switch is incomplete, and shows no receipt of attempt 1 and 3.
+      - ok from switch to bank was sent at least twice and never received. Lost: attempt 2. An attempt is missing from the log of switch.
+
+      """
+  })
+}
+
+test "a third machine can show that a log is incomplete, and maybe lost stays" with scenarios {
+  with_logs(() => {
+    write_file(
+      "bank.log",
+      """
+        2027-01-08T09:00:00Z P send pay to switch
+        2027-01-08T09:00:01Z P send pay to switch
+        2027-01-08T09:00:02Z P send cancel to switch
+        """,
+    )
+    write_file("switch.log", "2027-01-08T09:00:03Z P recv pay from bank")
+    write_file("payee.log", "2027-01-08T09:00:04Z P recv credit from switch")
+    expect run_command("bank.log switch.log payee.log --text").stdout == """
+      Payment P
+
+      bank:1    09:00:00Z       send pay to switch [maybe lost]
+      bank:2    09:00:01Z  +1s  retry pay to switch, attempt 2 [maybe lost]
+      switch:1  09:00:03Z       receive pay from bank [ambiguous: attempt 1 or 2]
+      bank:3    09:00:02Z  +1s  send cancel to switch [no receipt logged]
+      payee:1   09:00:04Z       receive credit from switch [send isn't logged]
+
+      - pay from bank to switch was sent twice and received once. Maybe lost: attempt 1 or 2.
+      - cancel from bank to switch was sent once. The log of switch is incomplete, and shows no receipt of attempt 1.
+      - credit from switch to payee was received once. An attempt is missing from the log of switch.
+
+      """
+  })
+}
+
+test "a duplicate delivery doesn't make the sender's log incomplete" with scenarios {
+  with_logs(() => {
+    write_file("bank.log", "2027-01-08T09:00:00Z P send pay to switch")
+    write_file(
+      "switch.log",
+      """
+        2027-01-08T09:00:01Z P recv pay from bank
+        2027-01-08T09:00:02Z P recv pay from bank
+        2027-01-08T09:00:03Z P send ok to bank
+        """,
+    )
+    expect run_command("bank.log switch.log --text").stdout == """
+      Payment P
+
+      bank:1    09:00:00Z       send pay to switch
+      switch:1  09:00:01Z       receive pay from bank [sent at bank:1]
+      switch:2  09:00:02Z  +1s  receive pay from bank [sent at bank:1]
+      switch:3  09:00:03Z  +1s  send ok to bank [lost]
+
+      - pay from bank to switch was sent once and received twice.
+      - ok from switch to bank was sent once and never received. Lost: attempt 1.
+      - This allows that the network delivered one attempt more than once.
+
+      """
+  })
+}
+
 test "prints the chart, or saves it, but never over a log" with scenarios {
   with_logs(() => {
     printed = run_command("bank.log switch.log").stdout
