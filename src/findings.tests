@@ -69,10 +69,10 @@ fn abridged(attempts: [Int]) -> List<Int> {
   }
 }
 
-test "lists as lost just what no explanation delivers" (seed: u32, faults: Faults) {
+test "lists as lost just what no explanation delivers to a whole log" (seed: u32, faults: Faults) {
   for run in 0..10 {
     trace = model.random_trace(u64(seed) * 10 + u64(run), 12, faults)
-    texts = of(history_of(trace) else continue).map(finding => finding.text)
+    found = of(history_of(trace) else continue)
     worlds = model.simplest_worlds(trace)
     var losses = Map<Message, (List<Int>, List<Int>)>()
     for send, step in trace.steps {
@@ -83,13 +83,33 @@ test "lists as lost just what no explanation delivers" (seed: u32, faults: Fault
       if 0 < count < worlds.size { lists.1.push(attempt) }
     }
 
-    for message, (lost, maybe_lost) in losses {
-      text = texts.first_where(
-        each => each.starts_with("{message.name} from {message.from} to {message.to} ")
-      ) else ""
+    for message, (unreceived, maybe_lost) in losses {
+      (lost, unconfirmed): (List<Int>, List<Int>) = if model.is_incomplete(trace, message.to) {
+        ([], unreceived)
+      } else {
+        (unreceived, [])
+      }
+
+      finding = found.first_where(
+        each => each.text.starts_with("{message.name} from {message.from} to {message.to} ")
+      )
+
+      text = finding?.text else ""
       expect listed(text, "Lost: ") == abridged(lost)
+      expect listed(text, "The log of {message.to} is incomplete, ") == abridged(unconfirmed)
       expect listed(text, "Maybe lost: ") == abridged(maybe_lost)
+      expect (finding?.tone == :loss) == (lost.size > 0)
+      expect lost.size > 0 or not text.contains("never received")
     }
+  }
+}
+
+test "says that an attempt is missing from just the incomplete logs" (seed: u64, faults: Faults) {
+  trace = model.random_trace(seed, 20, faults)
+  found = of(history_of(trace) else return)
+  for machine in trace.machines {
+    expect found.any(finding => finding.text.ends_with(" missing from the log of {machine}."))
+      == model.is_incomplete(trace, machine)
   }
 }
 

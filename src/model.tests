@@ -59,6 +59,25 @@ fn possible_sources(trace: Trace, message: Message, wanted: Attempt?) -> List<In
   sources
 }
 
+// Whether some line speaks of an attempt by this machine, and that attempt or one before it isn't
+// logged.
+pub fn is_incomplete(trace: Trace, machine: Str) -> Bool {
+  for step in trace.steps {
+    (message, last): (Message, Attempt) = match step.action {
+      :send(sent, attempt) => (sent, attempt)
+      :receive(received, attempt) => (received, attempt else 1)
+      :note => continue
+    }
+
+    if message.from != machine { continue }
+    for attempt in 1..=last {
+      if not trace.steps.any(other => other.action == :send(message, attempt)) { return true }
+    }
+  }
+
+  false
+}
+
 // Returns none if an event would cause itself.
 fn world_of(trace: Trace, sources: Map<Int, Int?>) -> World? {
   count = trace.steps.size

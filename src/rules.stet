@@ -7,7 +7,7 @@ import ./logs { Logs }
 import ./pairing
 import ./pools { Delivery }
 import ./precedence
-import ./runs { Run, can_be_explained, must_precede }
+import ./runs { Run, can_be_explained, is_incomplete, must_precede }
 import ./trace { Message, Trace }
 import ./wording { Line }
 
@@ -125,6 +125,28 @@ pub proof fn losses_need_a_log(history: History, trace: Trace, send: Size, messa
   }
 
   claim has_log or not arrows.stubs(history, arrows.all(history)).has((send, :lost))
+}
+
+// Rule 4. A log that lacks a send may lack a receipt too, so nothing is called lost on its word. No
+// other log is blamed for being incomplete.
+pub proof fn losses_need_a_whole_log(history: History, trace: Trace, send: Size, message: Message) {
+  require history.is_of(trace),
+    send < trace.steps.size,
+    trace.steps[send].action.is_send_of(message)
+
+  spec is_broken = trace.machines.has(message.to) and is_incomplete(trace, message.to)
+  claim if wording.line(history, send) returns line and line.verdict is some(verdict) {
+    if is_broken {
+      (verdict.tone is :doubt and verdict.text == "maybe lost")
+        or (verdict.tone is :unknown and verdict.text == "no receipt logged")
+    } else {
+      verdict.text != "no receipt logged"
+    }
+  }
+
+  claim if is_broken {
+    not arrows.stubs(history, arrows.all(history)).has((send, :lost))
+  }
 }
 
 // No loss is hidden either: a send whose line has no remark on its fate arrived in every run.

@@ -148,11 +148,27 @@ pub spec fn lacks_send(trace: Trace, receipt: Int) -> Bool {
 }
 
 pub spec fn skips_attempts(trace: Trace, message: Message) -> Bool {
-  count = trace.steps.count(step => step.action.is_send_of(message))
+  count = count_sends(trace, message)
   any step in trace.steps {
     match step.action {
       :send(other, attempt) | :receive(other, some(attempt)) => other == message and attempt > count
       else => false
     }
   }
+}
+
+// Whether the logs show that the machine made an attempt which it didn't log.
+pub spec fn is_incomplete(trace: Trace, machine: Str) -> Bool {
+  any step in trace.steps {
+    match step.action {
+      :send(message, attempt) => message.from == machine and attempt > count_sends(trace, message)
+      :receive(message, attempt) =>
+        message.from == machine and (attempt else 1) > count_sends(trace, message)
+      :note => false
+    }
+  }
+}
+
+pub spec fn count_sends(trace: Trace, message: Message) -> Int {
+  trace.steps.count(step => step.action.is_send_of(message))
 }
