@@ -1,7 +1,6 @@
 # Notes
 
 ## Open questions
-- **Should a message be called lost when the receiver's log is plainly incomplete?** If the bank logs `send pay` and `recv ok`, and the switch's log has neither, we say that `pay` was lost, and separately that the switch's log lacks `ok`. A reader may conclude that the payment never arrived. The alternative is "maybe lost" for all that such a log doesn't show arriving, which would blur real losses whenever one line is dropped.
 - **What do the logs look like?** The spec gives no format, so README.md defines a small one. Real logs have to be converted to it.
 - **Can the network deliver one attempt twice?** The spec doesn't say. We assume that it can't, unless the logs have no other explanation or `--duplicates` is given. The assumption is then dropped for every message of the payment, and the output says so. So one send with two unnumbered receipts counts as a duplicate, with two solid arrows, though the sender's log might instead lack a retry.
 - **Do messages arrive in the order they were sent?** We assume not, so a retry may overtake the attempt before it.
@@ -12,7 +11,7 @@
 1. No message arrives before it leaves.
 2. Each machine's events stay in the order of its own log, and none is dropped or shown twice.
 3. A receipt that could belong to several attempts is marked as ambiguous, and is never pinned on one of them.
-4. A message is called lost only if no receipt could be its own.
+4. A message is called lost only if no receipt could be its own, and its receiver's log is given and isn't incomplete.
 5. Timestamps never decide what caused what: setting any clock differently changes no order, pairing or shading.
 6. Selecting an event shades everything that could have influenced it, and nothing that must have come after it.
 7. One event is said to come before another only if that's so however the ambiguous receipts are paired.

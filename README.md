@@ -35,6 +35,13 @@ Give one file for each machine. The machine is named after the file (`switch` fo
 - Sending the same `MESSAGE` to the same machine again is a retry, so give different messages different names.
 - A send with no `attempt=` is numbered after the one before it, from 1. A receipt with `attempt=` is paired with that very send.
 
+## What the logs can't tell
+
+A machine's log is *incomplete* if the summary says that an attempt, of any of the payment's messages, is missing from it. A send that no receipt could belong to is marked `lost` only if its receiver's log is given and isn't incomplete. Otherwise it's gray, and says `receiver has no log` or `no receipt logged`.
+
+- A log can lack lines without showing it. If it was cut short, or only dropped a receipt, a message that arrived is called lost.
+- Shading follows only logged receipts. A request whose receipt isn't logged may be left unshaded when you select what it caused on another machine.
+
 ## What's proved, and what's tested
 
 An *explanation* of the logs gives each event a true time, in its log's order, and each receipt an earlier send that matches it, or one that the logs show to be missing. A missing send follows its message's logged attempts with lower numbers, or attempt 1 if its own number isn't known. An explanation uses no send twice, unless the output says that it allows repeats. src/runs.stet defines this, and src/rules.stet has the main claims.
@@ -46,6 +53,7 @@ Proved, for any logs that the reader accepts:
 - If two explanations give a receipt different sends, it's described as ambiguous and its arrows are dashed. A solid arrow, or the words "sent at", name the send that it has in every explanation.
 - A send that arrives in any explanation isn't called lost, in its line or by a stub. One whose line says nothing of its fate arrives in all of them.
 - A send to a machine with no log isn't called lost either, and no other send says "receiver has no log".
+- Nor is a send to a machine whose log is incomplete, and no other send says "no receipt logged".
 - An event counts as having come before the selected one exactly when it does so in every explanation.
 - Whatever influences the selected event in any explanation is chosen for shading. Nothing is chosen that must come after it, or from which no chain of possible messages leads to it.
 - Logs are refused as contradictory exactly when they have no explanation, even with repeats. Where the search for an order gives up, the receipts that it blames wait for each other in a circle.

@@ -19,6 +19,15 @@ test "draws each kind of message in its own way" {
   expect chart.count(">?</text>") == 1
 }
 
+test "a send with no receipt in an incomplete log is gray, and has no cross" {
+  chart = chart_of(["a: send m to b; recv ok from b", "b:"])
+  expect chart.contains("<tspan class='unknown'>[no receipt logged]</tspan>")
+  expect not chart.contains("class='loss'")
+
+  // The legend has one of each too, and the reply's other end is unknown.
+  expect ["lost", "unknown"].map(kind => chart.count("\"arrow {kind}\"")) == [1, 3]
+}
+
 test "nothing in a log can become markup" {
   chart = chart_of(["<a>: send <script> to \"&; note </svg>\u{1}"])
   expect not chart.contains("<script") and not chart.contains("<a>") and not chart.contains("\u{1}")

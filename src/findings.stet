@@ -28,14 +28,14 @@ pub fn of(history: History) -> List<Finding> {
 
 // Returns none for a message that was sent once and received once.
 fn about_message(history: History, message: Message, exchange: Exchange) -> Finding? {
-  machines = history.logs.machines
-  has_receiver = machines.has(message.to)
-  lacks_sends = machines.has(message.from) and exchange.lacks_sends()
+  lacks_sends = history.logs.machines.has(message.from) and exchange.lacks_sends()
   highest = exchange.highest_attempt()
   sends = exchange.sends.map(((send, _)) => send)
   lost = sends.filter(send => history.causes.pairing.fate(send) is :lost)
+  unconfirmed = sends.filter(send => history.causes.pairing.fate(send) is :unconfirmed)
   uncertain = sends.filter(send => history.causes.pairing.fate(send) is :uncertain)
-  if highest == 1 and exchange.receipts.size <= 1 and lost.is_empty() and not lacks_sends {
+  lacks_receipts = not lost.is_empty() or not unconfirmed.is_empty()
+  if highest == 1 and exchange.receipts.size <= 1 and not lacks_receipts and not lacks_sends {
     return none
   }
 
@@ -46,10 +46,19 @@ fn about_message(history: History, message: Message, exchange: Exchange) -> Find
     counts.push("sent at least {times(highest)}")
   }
 
-  if has_receiver { counts.push(received(exchange.receipts.size)) }
+  if not exchange.receipts.is_empty() {
+    counts.push("received {times(exchange.receipts.size)}")
+  } else if not lost.is_empty() {
+    counts.push("never received")
+  }
 
   var text = "{message.name} from {message.from} to {message.to} was {counts.join(" and ")}."
   if not lost.is_empty() { text.add(" Lost: {wording.attempts(history, lost, "and")}.") }
+  if not unconfirmed.is_empty() {
+    attempts = wording.attempts(history, unconfirmed, "and")
+    text.add(" The log of {message.to} is incomplete, and shows no receipt of {attempts}.")
+  }
+
   if not uncertain.is_empty() {
     text.add(" Maybe lost: {wording.attempts(history, uncertain, "or")}.")
   }
@@ -60,10 +69,6 @@ fn about_message(history: History, message: Message, exchange: Exchange) -> Find
   }
 
   Finding { tone: if lost.is_empty() { :doubt } else { :loss }, text }
-}
-
-fn received(count: Size) -> Text {
-  if count == 0 { "never received" } else { "received {times(count)}" }
 }
 
 fn times(count: Int) -> Text {

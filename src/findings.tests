@@ -35,6 +35,13 @@ test "says what's missing from the logs, and calls nothing lost for it" {
     == ["m from a to b was received once. An attempt is missing from the log of a."]
 }
 
+test "attempts with no receipt in an incomplete log are listed as lost ones would be" {
+  sender = "a: send m to b; send m to b; recv ok from b attempt=2;" + "send m to b;".repeat(7)
+  expect found_in([sender, "b: recv m from a; send ok to a attempt=2"])[0]
+    == "m from a to b was sent 9 times and received once. The log of b is incomplete, and shows "
+      + "no receipt of 7 attempts, from 3 to 9. Maybe lost: attempt 1 or 2."
+}
+
 test "a message isn't said to be sent once when its numbers show retries" {
   expect found_in(["a: send m to b attempt=3", "b: recv m from a attempt=3"]) == [
     "m from a to b was sent at least 3 times and received once. Some attempts are missing from the log of a.",

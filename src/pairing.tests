@@ -94,6 +94,9 @@ fn expect_same_as_model(trace: Trace, assumed: Delivery) {
     match step.action {
       :send(message, _) if not trace.machines.has(message.to) =>
         expect pairing.fate(event) == :unobserved
+      :send(message, _)
+        if fate_in(worlds, event) is :lost and model.is_incomplete(trace, message.to) =>
+          expect pairing.fate(event) == :unconfirmed
       :send(_, _) => expect pairing.fate(event) == fate_in(worlds, event)
       :receive(_, _) => {
         sources = Set.of(worlds.map(world => world.sources[event])).keys()

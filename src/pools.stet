@@ -1,7 +1,9 @@
 // Groups the sends and receipts by message, and then by which receipts could share which sends.
 part proofs/pools
 
-import ./runs { Run, is_no_later_attempt, lacks_send, matches, names_attempt, reads_alike }
+import ./runs {
+  Run, is_incomplete, is_no_later_attempt, lacks_send, matches, names_attempt, reads_alike,
+}
 import ./trace { Attempt, Message, Step, Trace }
 
 // How often the network may deliver a single attempt.
@@ -73,8 +75,9 @@ pub spec fn is_rising(events: [Size]) -> Bool {
 
 pub fn exchanges(trace: Trace) -> Map<Message, Exchange> {
   claim every message, exchange in result { exchange.is_of(trace.steps, trace.steps.size, message) }
+  claim every _, exchange in result { exchange.sends.size + exchange.receipts.size > 0 }
   claim every step in trace.steps {
-    if step.action is :receive(message, _) { result.has(message) }
+    if step.action is :send(message, _) | :receive(message, _) { result.has(message) }
   }
 
   empty = Exchange { sends: [], receipts: [] }
@@ -94,6 +97,24 @@ pub fn exchanges(trace: Trace) -> Map<Message, Exchange> {
   }
 
   found
+}
+
+// The machines that made an attempt which isn't logged.
+pub fn incomplete_senders(trace: Trace) -> Set<Text> {
+  claim every machine: Text { result.has(machine) == is_incomplete(trace, machine) }
+
+  var senders = Set<Text>()
+  by_message = exchanges(trace)
+  for message, exchange in by_message {
+    invariant every machine in senders { is_incomplete(trace, machine) }
+    invariant every done, its_exchange in by_message {
+      if not _rest.has(done) and its_exchange.lacks_sends() { senders.has(done.from) }
+    }
+
+    if exchange.lacks_sends() { senders.add(message.from) }
+  }
+
+  senders
 }
 
 pub spec fn are_right(pools: [Pool], trace: Trace, delivery: Delivery) -> Bool {
