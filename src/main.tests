@@ -218,6 +218,39 @@ test "logs that can't be used are refused, with the reason" with scenarios {
   })
 }
 
+test "a log whose lines end in a carriage return alone is refused" with scenarios {
+  with_logs(() => {
+    (start, line): (Str, Int) =
+      each(("2027-01-08T09:00:01Z P note up", 1), ("machine switch\n# export", 2))
+    write_file("bank.log", "2027-01-08T09:00:00Z P send pay to switch\n")
+    write_file("switch.log", "{start}\r2027-01-08T09:00:02Z P recv pay from bank\r")
+    reason = "a carriage return is inside this line, so convert the log's line endings"
+    expect run_command("bank.log switch.log --text") == refusal("switch.log:{line}: {reason}")
+  })
+}
+
+test "lines may end in CR LF, and another payment can't make a log incomplete" with scenarios {
+  with_logs(() => {
+    write_file(
+      "bank.log",
+      "2027-01-08T09:00:00Z P send pay to switch\r\n"
+        + "2027-01-08T09:00:01Z Q recv ok from switch\r\n"
+        + "2027-01-08T09:00:02Z P send pay to switch\r\n",
+    )
+    write_file("switch.log", "# export\r\n2027-01-08T09:00:03Z P recv pay from bank attempt=2\r\n")
+    expect run_command("bank.log switch.log --text -p P").stdout == """
+      Payment P
+
+      bank:1    09:00:00Z       send pay to switch [lost]
+      bank:3    09:00:02Z  +2s  retry pay to switch, attempt 2
+      switch:2  09:00:03Z       receive pay from bank [sent at bank:3]
+
+      - pay from bank to switch was sent twice and received once. Lost: attempt 1.
+
+      """
+  })
+}
+
 test "a reader that goes away ends the tool with 141" with scenarios {
   with_logs(() => {
     process = start_command("bank.log")
