@@ -218,14 +218,15 @@ test "logs that can't be used are refused, with the reason" with scenarios {
   })
 }
 
+const inner_return = "a carriage return is inside this line, so convert the log's line endings"
+
 test "a log whose lines end in a carriage return alone is refused" with scenarios {
   with_logs(() => {
     (start, line): (Str, Int) =
       each(("2027-01-08T09:00:01Z P note up", 1), ("machine switch\n# export", 2))
     write_file("bank.log", "2027-01-08T09:00:00Z P send pay to switch\n")
     write_file("switch.log", "{start}\r2027-01-08T09:00:02Z P recv pay from bank\r")
-    reason = "a carriage return is inside this line, so convert the log's line endings"
-    expect run_command("bank.log switch.log --text") == refusal("switch.log:{line}: {reason}")
+    expect run_command("bank.log switch.log --text") == refusal("switch.log:{line}: {inner_return}")
   })
 }
 
@@ -248,6 +249,46 @@ test "lines may end in CR LF, and another payment can't make a log incomplete" w
       - pay from bank to switch was sent twice and received once. Lost: attempt 1.
 
       """
+  })
+}
+
+table SampleLine | content: Str                      | is_event: Bool {
+  note           | "2027-01-08T09:00:00Z P1 note"    | true
+  send           | "2027-01-08T09:00:00Z P1 send pay to switch" | true
+  receive        | " 2027-01-08T09:00:00Z P1 recv ok from switch a remark " | true
+  other_payment  | "2027-01-08T09:00:00Z P2 note up" | false
+  comment        | "# a comment"                     | false
+  spaces         | " \t"                             | false
+  empty          | ""                                | false
+}
+
+table Ending | content: Str {
+  lf         | "\n"
+  cr_lf      | "\r\n"
+  lf_cr      | "\n\r"
+  cr         | "\r"
+}
+
+test "however its lines end, a log has every event shown, or is refused where two lines join" (
+  lines: List<(SampleLine, Ending)>,
+) with scenarios {
+  var log = "", written_on = Set<Int>(), joined: Int? = none, labels = List<Text>()
+  for (line, ending) in lines {
+    number = log.count("\n") + 1
+    if not line.content.is_blank() and not written_on.add(number) { joined = joined else number }
+    if line.is_event { labels.push("bank:{number}") }
+    log.add("{line.content}{ending.content}")
+  }
+
+  with_logs(() => {
+    write_file("bank.log", log)
+    outcome = run_command("bank.log switch.log --text -p P1")
+    if joined is some(number) {
+      expect outcome == refusal("bank.log:{number}: {inner_return}")
+    } else {
+      rows = outcome.stdout.lines().filter(row => row.starts_with("bank:"))
+      expect outcome.exit_code == 0 and rows.map(row => Text(row.cut(' ').0)) == labels
+    }
   })
 }
 
