@@ -15,6 +15,7 @@
 5. Timestamps never decide what caused what: setting any clock differently changes no order, pairing or shading.
 6. Selecting an event shades everything that could have influenced it, and nothing that must have come after it.
 7. One event is said to come before another only if that's so however the ambiguous receipts are paired.
+8. No event of a log is silently dropped.
 
 ## Other rules
 - A log's order is the order of its lines, even where its clock went back.

@@ -32,6 +32,7 @@ Give one file for each machine. The machine is named after the file (`switch` fo
     TIME PAYMENT note [any remark]
 
 - `TIME` is RFC 3339, as in `2027-01-08T09:14:02.120Z`. Blank lines and lines that begin with `#` are skipped.
+- Lines end in LF or CR LF. A line with a carriage return inside it is refused, even a comment or another payment's.
 - Sending the same `MESSAGE` to the same machine again is a retry, so give different messages different names.
 - A send with no `attempt=` is numbered after the one before it, from 1. A receipt with `attempt=` is paired with that very send.
 

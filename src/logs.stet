@@ -32,6 +32,7 @@ pub type Payment = named(Text) | found(Text) | unknown
 
 pub table Mistake   | message: Str {
   not_utf8          | "the line isn't UTF-8"
+  carriage_return   | "a carriage return is inside this line, so convert the log's line endings"
   bad_time          | "expected a time such as 2027-01-08T09:14:02.120Z"
   bad_verb          | "expected a payment's id after the time, and then send, recv or note"
   bad_send          | "expected: send MESSAGE to MACHINE"
@@ -79,6 +80,10 @@ pub fn Reader.finish(take self) -> Log { take @log }
 fn Reader.parse(edit self, bytes: [u8], edit payment: Payment) {
   text = bytes.utf8() else fail Mistake.not_utf8
   var words = Words { rest: text.trim() }
+
+  // Events that follow a bare carriage return would otherwise pass for a remark or a comment.
+  if words.rest.has('\r') { fail Mistake.carriage_return }
+
   stamp = words.next() else return
   if stamp.starts_with("#") { return }
 
