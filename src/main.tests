@@ -1,4 +1,5 @@
 // These tests run the real main on a simulated machine.
+import file_details
 import server/scenarios { CommandResult, read_file, run_command, start_command, write_file }
 
 const bank = """
@@ -179,6 +180,19 @@ test "prints the chart, or saves it, but never over a log" with scenarios {
       == refusal("--out would overwrite the log switch.log")
     expect read_file("bank.log") == bank and read_file("switch.log") == switch
     expect run_command("bank.log -o no/chart.svg").exit_code == 3
+  })
+}
+
+fn expect_failed_write(outcome: CommandResult) {
+  expect outcome.exit_code == 3 and outcome.stdout == ""
+  expect outcome.stderr.starts_with("causality: couldn't write the output: ")
+}
+
+test "an --out that's too long a name, or a loop of links, ends with 3" with scenarios {
+  with_logs(() => {
+    file_details.make_symlink("loop", "loop")
+    out: Text = each("x".repeat(300) + ".svg", "loop")
+    expect_failed_write(run_command("bank.log -o {out}"))
   })
 }
 
