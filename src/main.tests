@@ -1,6 +1,8 @@
 // These tests run the real main on a simulated machine.
 import file_details
-import server/scenarios { CommandResult, read_file, run_command, start_command, write_file }
+import server/scenarios {
+  CommandResult, main_host, read_file, run_command, start_command, write_file,
+}
 
 const bank = """
   2027-01-08T09:00:00Z P1 send pay to switch
@@ -193,6 +195,39 @@ test "an --out that's too long a name, or a loop of links, ends with 3" with sce
     file_details.make_symlink("loop", "loop")
     out: Text = each("x".repeat(300) + ".svg", "loop")
     expect_failed_write(run_command("bank.log -o {out}"))
+  })
+}
+
+test "any unusable path ends with 3 as --out and 2 as a log, and the logs' faults come first"
+    with scenarios {
+  with_logs(() => {
+    file_details.make_symlink("ping", "pong")
+    file_details.make_symlink("pong", "ping")
+    file_details.make_symlink("nowhere/chart.svg", "dangling")
+    write_file("forbidden", "")
+    main_host().edit_disk(disk => { disk.denied = ["forbidden"] })
+    write_file("a", "2027-01-08T09:00:00Z P1 recv m from b\n2027-01-08T09:00:00Z P1 send m to b")
+    write_file("b", "2027-01-08T09:00:00Z P1 recv m from a\n2027-01-08T09:00:00Z P1 send m to a")
+
+    start: Text = each("x".repeat(300), "ping", "dangling", "forbidden", "no/such", "bank.log/x")
+    path = start + each("", "/chart.svg", "/../bank.log")
+    expect_failed_write(run_command("bank.log switch.log -o {path}"))
+    expect run_command("a b -o {path}").exit_code == 1
+    expect run_command("x.log -o {path}") == refusal(`"x.log": no such file or folder`)
+    expect run_command("bank.log {path}").exit_code == 2
+    expect run_command("bank.log {path} -o chart.svg").exit_code == 2
+    expect run_command("bank.log {path} -o {path}").exit_code == 2
+    expect run_command("{path} bank.log -o bank.log").exit_code == 2
+    expect read_file("bank.log") == bank
+  })
+}
+
+test "an --out that's a link to a log is refused" with scenarios {
+  with_logs(() => {
+    file_details.make_symlink("switch.log", "link")
+    expect run_command("bank.log switch.log -o link")
+      == refusal("--out would overwrite the log switch.log")
+    expect read_file("switch.log") == switch
   })
 }
 
