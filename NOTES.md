@@ -16,6 +16,7 @@
 6. Selecting an event shades everything that could have influenced it, and nothing that must have come after it.
 7. One event is said to come before another only if that's so however the ambiguous receipts are paired.
 8. No event of a log is silently dropped.
+9. `--out` never overwrites a log.
 
 ## Other rules
 - A log's order is the order of its lines, even where its clock went back.
@@ -29,4 +30,4 @@
 - Logs that no pairing explains, such as a reply received before its request was sent, are refused, with the lines that conflict.
 - A machine can't send a message to itself.
 - An ambiguous receipt has a dashed arrow from each attempt that it could be, with two exceptions. With more than six, only the first and last are drawn. When retries cross, so that the receipt may itself lead to one of its attempts, that attempt may be lower on the page, and then has no arrow to it. The receipt's text and shading still cover them all.
-- `--out` never overwrites one of the logs.
+- A bad log or a contradiction is reported ahead of an `--out` that can't be written.

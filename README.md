@@ -21,7 +21,7 @@ Open the SVG in a browser, and click an event or Tab to it. Blue shades what mus
 | `-s`, `--select MACHINE:LINE` | Start with the event on that line of that machine's log selected. |
 | `--duplicates` | Allow that the network delivered one attempt more than once. |
 
-It exits with 1 if the logs contradict each other, with 2 for a bad option or log, and with 3 if it can't write the output.
+It exits with 1 if the logs contradict each other, with 2 for a bad option or log, and with 3 if it can't write the output. An `--out` that is one of the logs counts as a bad option.
 
 ## Logs
 

@@ -65,14 +65,19 @@ fn find_selected(logs: Logs, label: Text?) -> Size? {
   logs.find(wanted) else fail Failure.bad_input("payment {logs.payment} has no event at {wanted}")
 }
 
+// Fails with an io.Error if it can't tell whether --out is one of the logs.
 fn check_output(options: Options) {
   out = options.out else return
   for file in options.logs {
-    is_log = io.is_same_file(file.path(), out.path()) catch e { fail Failure.bad_input("{e}") }
-    if is_log {
+    if io.is_same_file(file.path(), out.path()) {
       fail Failure.bad_input("--out would overwrite the log {file.text()}")
     }
   }
+}
+
+fn write_output(options: Options, output: Str) {
+  check_output(options)
+  io.save_or_print(options.out?.path(), add => add(output))
 }
 
 fn run(options: Options) {
@@ -81,7 +86,11 @@ fn run(options: Options) {
   claim before chart.svg(shown, _) { shown.is_of(shown.logs.trace()) }
   claim before report.text(shown, _) { shown.is_of(shown.logs.trace()) }
 
-  check_output(options)
+  // Nothing is written until --out is known to be none of the logs.
+  claim before io.save_or_print(_, _) { check_output(options) returned _ }
+
+  // A path that can't be looked up is reported later, when it's read or written.
+  check_output(options) catch io.Error(_) {}
   logs = read_logs(options)
   selected = find_selected(logs, options.select)
   history = History.of(
@@ -92,7 +101,7 @@ fn run(options: Options) {
   }
 
   output = if options.text { report.text(history, selected) } else { chart.svg(history, selected) }
-  io.save_or_print(options.out?.path(), add => add(output)) catch e {
+  write_output(options, output) catch e {
     fail Failure.write_failed("couldn't write the output: {e}")
   }
 }
