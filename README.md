@@ -25,7 +25,7 @@ It exits with 1 if the logs contradict each other, with 2 for a bad option or lo
 
 ## Logs
 
-Give one file for each machine. The machine is named after the file (`switch` for `logs/switch.log`), unless the log begins with `machine NAME`. Each line is one event, in the order that the machine did them:
+Give one file for each machine, converted to the format below, since no other is read. The machine is named after the file (`switch` for `logs/switch.log`), unless the log begins with `machine NAME`. Each line is one event, in the order that the machine did them:
 
     TIME PAYMENT send MESSAGE to MACHINE [attempt=N] [any remark]
     TIME PAYMENT recv MESSAGE from MACHINE [attempt=N] [any remark]
@@ -36,12 +36,17 @@ Give one file for each machine. The machine is named after the file (`switch` fo
 - Sending the same `MESSAGE` to the same machine again is a retry, so give different messages different names.
 - A send with no `attempt=` is numbered after the one before it, from 1. A receipt with `attempt=` is paired with that very send.
 
-## What the logs can't tell
+## Limits
 
 A machine's log is *incomplete* if the summary says that an attempt, of any of the payment's messages, is missing from it. A send that no receipt could belong to is marked `lost` only if its receiver's log is given and isn't incomplete. Otherwise it's gray, and says `receiver has no log` or `no receipt logged`.
 
 - A log can lack lines without showing it. If it was cut short, or only dropped a receipt, a message that arrived is called lost.
 - Shading follows only logged receipts. A request whose receipt isn't logged may be left unshaded when you select what it caused on another machine.
+- A retry may overtake the attempt before it, so the order of two receipts doesn't say which is which.
+- An attempt is taken to arrive at most once, unless nothing else explains the logs or you give `--duplicates`. Then any of the payment's messages may have been doubled, so more receipts can be ambiguous. The summary says when this is so.
+- One send with two unnumbered receipts is shown as a duplicate delivery, and doesn't make the sender's log incomplete, even if that log really dropped a retry.
+- Missing attempts aren't counted off against receipts. Once one is missing, each of its message's unnumbered receipts may be "one that isn't logged". That can call a sure receipt ambiguous, shade amber for blue, or hide a duplicate delivery.
+- Amber can cover too much. When two machines' retries cross, it follows both at once, and so can reach a third machine's message that arrived after the selected event. And a missing attempt 2 is taken to bring news even of what followed attempt 3.
 
 ## What's proved, and what's tested
 
@@ -60,7 +65,7 @@ Proved, for any logs that the reader accepts:
 - Logs are refused as contradictory exactly when they have no explanation, even with repeats. Where the search for an order gives up, the receipts that it blames wait for each other in a circle.
 - Changing the timestamps in the parsed logs changes no order, pairing or influence, nor whether the logs are refused and for which lines.
 
-The proofs start at the parsed events. Apart from the direction of arrows, they stop at each event's row, words, arrows and shade, before those become SVG or a table. They're about runs that finish, so they don't rule out a crash or a hang. An explanation never adds a receipt, so "lost" is only as good as the receiver's log. Nor does it limit how many sends are missing once one is, so incomplete logs can get vaguer answers than they need (see NOTES.md).
+The proofs start at the parsed events. Apart from the direction of arrows, they stop at each event's row, words, arrows and shade, before those become SVG or a table. They're about runs that finish, so they don't rule out a crash or a hang. An explanation never adds a receipt, nor limits how many sends are missing once one is, so the limits above apply to what's proved too.
 
 Only tested:
 - That the program is no vaguer than it has to be. The proofs would allow it to call a sure receipt ambiguous, to say "maybe lost" where it could tell, to count an impossible pairing as possible, or to allow repeats when it needn't. On random small logs, all of these equal the answers of a model that tries every pairing.
@@ -68,4 +73,5 @@ Only tested:
 - That an attempt is below a receipt that it could be, and so has no arrow to it, only where retries cross.
 - The finished SVG and table. Tests read them back for random small logs, and check each arrow, stub, question mark, verdict and mark, and the shade's color on the lanes and behind the text. A script checks rows and arrows at up to 10,000 events, and another clicks in Chromium.
 - The summary below the chart, the attempts' numbers in each line, and the wording of a contradiction.
-- Turning lines into events and their labels, the options, and that `--out` never overwrites a log.
+- Turning lines into events and their labels, with none dropped for any mix of LF and CR.
+- The options, the exit codes, and that `--out` never overwrites a log. It's proved that nothing is saved until the check for that has passed, but the check itself is only tested.
