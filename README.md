@@ -59,7 +59,7 @@ Proved, for any logs that the reader accepts:
 - If two explanations give a receipt different sends, it's described as ambiguous and its arrows are dashed. A solid arrow, or the words "sent at", name the send that it has in every explanation.
 - A send that arrives in any explanation isn't called lost, in its line or by a stub. One whose line says nothing of its fate arrives in all of them.
 - A send to a machine with no log isn't called lost either, and no other send says "receiver has no log".
-- Nor is a send to a machine whose log is incomplete, and no other send says "no receipt logged".
+- Nor is a send to a machine whose log lacks an attempt that the logs show it made, and no other send says "no receipt logged". That the summary reports missing attempts for just those machines is only tested.
 - An event counts as having come before the selected one exactly when it does so in every explanation.
 - Whatever influences the selected event in any explanation is chosen for shading. Nothing is chosen that must come after it, or from which no chain of possible messages leads to it.
 - Logs are refused as contradictory exactly when they have no explanation, even with repeats. Where the search for an order gives up, the receipts that it blames wait for each other in a circle.
