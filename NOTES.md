@@ -1,7 +1,7 @@
 # Notes
 
 ## Open questions
-- **Should other line separators be refused too?** Only a carriage return is. A form feed, a vertical tab, U+0085, U+2028 or U+2029 is ordinary text in a remark or a comment, so a log that ended its lines with one would be read as a single line, and could lose events against rule 8.
+None.
 
 ## Rules that must always hold
 1. No message arrives before it leaves.
@@ -13,9 +13,13 @@
 7. One event is said to come before another only if that's so however the ambiguous receipts are paired.
 8. No event of a log is silently dropped.
 9. `--out` never overwrites a log.
+10. If the clocks that are used ran steadily and their stamps are exact, every range holds the true value, however the ambiguous receipts are really paired.
+11. Moving all of one machine's stamps by the same amount changes no event's time and no time in transit.
+12. `--zero` changes no order, pairing, verdict or shading.
 
 ## Other rules
 - The log format is the one in README.md.
+- Only LF or CR LF ends a line. A form feed, a vertical tab, U+0085, U+2028 or U+2029 is ordinary text, since real remarks can hold them.
 - A line that isn't UTF-8 is refused for that, even if it has a carriage return inside it too.
 - A log's order is the order of its lines, even where its clock went back.
 - Only the chosen payment's lines count, so no cause is traced through another payment's messages. Every line still has to be well formed.
@@ -34,3 +38,7 @@
 - A machine can't send a message to itself.
 - An ambiguous receipt has a dashed arrow from each attempt that it could be, with two exceptions. With more than six, only the first and last are drawn. When retries cross, so that the receipt may itself lead to one of its attempts, that attempt may be lower on the page, and then has no arrow to it. The receipt's text and shading still cover them all.
 - A bad log or a contradiction is reported ahead of an `--out` that can't be written.
+- A range runs from the least to the greatest value over all timings. A timing has `--zero`'s event at zero, no event earlier than one that must have come before it, and the events of a used clock as far apart as their stamps say.
+- A clock that went back isn't used. If no timing then fits, nor is any other but that of the named event's machine, and the exit code is still 0.
+- Ranges keep all nine places of a stamp's fraction, since rounding would break rules 10 and 11. So a clock that went back by only a nanosecond isn't used, and the summary says so. Gaps and the other findings still count whole microseconds.
+- If `--select` and `--zero` both name no event, `--select` is the one reported.
