@@ -41,6 +41,7 @@ Give one file for each machine, converted to the format below, since no other is
 A machine's log is *incomplete* if the summary says that an attempt, of any of the payment's messages, is missing from it. A send that no receipt could belong to is marked `lost` only if its receiver's log is given and isn't incomplete. Otherwise it's gray, and says `receiver has no log` or `no receipt logged`.
 
 - A log can lack lines without showing it. If it was cut short, or only dropped a receipt, a message that arrived is called lost.
+- Only LF or CR LF ends a line. A form feed, a vertical tab, U+0085, U+2028 or U+2029 is ordinary text, so a log that ends its lines with one is read as a single line, and its events can pass for a remark or a comment.
 - Shading follows only logged receipts. A request whose receipt isn't logged may be left unshaded when you select what it caused on another machine.
 - A retry may overtake the attempt before it, so the order of two receipts doesn't say which is which.
 - An attempt is taken to arrive at most once, unless nothing else explains the logs or you give `--duplicates`. Then any of the payment's messages may have been doubled, so more receipts can be ambiguous. The summary says when this is so.

@@ -301,6 +301,18 @@ test "lines may end in CR LF, and another payment can't make a log incomplete" w
   })
 }
 
+test "no other separator ends a line" with scenarios {
+  with_logs(() => {
+    separator: Str = each("\u{b}", "\u{c}", "\u{85}", "\u{2028}", "\u{2029}")
+    note = "2027-01-08T09:00:00Z P note"
+    write_file("bank.log", "{note} one{separator}{note} two\n{note} three")
+    outcome = run_command("bank.log --text")
+    rows = outcome.stdout.lines().filter(row => row.starts_with("bank:"))
+    expect rows.map(row => Text(row.cut(' ').0)) == ["bank:1", "bank:2"]
+    expect rows[0].ends_with("{note} two")
+  })
+}
+
 table SampleLine | content: Str                      | is_event: Bool {
   note           | "2027-01-08T09:00:00Z P1 note"    | true
   send           | "2027-01-08T09:00:00Z P1 send pay to switch" | true
