@@ -1,0 +1,55 @@
+// Lengths of time that are only known to lie between two ends.
+
+// A stamp can have nanoseconds, which a Duration would drop, and two can be too far apart for an
+// Int.
+pub type Nanos = i128
+
+pub const second = 1_000_000_000
+const millisecond = 1_000_000
+
+// An end that's none is unbounded.
+pub data Range { low: Nanos? = none, high: Nanos? = none }
+
+// Raises the low end to `low`, if that's higher. Returns whether it was.
+pub fn Range.raise_low(edit self, low: Nanos) -> Bool {
+  if @low is some(known) and known >= low { return false }
+  @low = low
+  true
+}
+
+// Lowers the high end to `high`, if that's lower. Returns whether it was.
+pub fn Range.lower_high(edit self, high: Nanos) -> Bool {
+  if @high is some(known) and known <= high { return false }
+  @high = high
+  true
+}
+
+// As in "-2.2s to 90ms".
+pub fn Range.as_duration(self) -> Text { @worded(duration) }
+
+// As in "T-2.2s to T+90ms".
+pub fn Range.as_time(self) -> Text {
+  @worded(time => if time < 0 { "T{duration(time)}" } else { "T+{duration(time)}" })
+}
+
+fn Range.worded(self, end: fn(Nanos) -> Text) -> Text {
+  match (@low, @high) {
+    (some(low), some(high)) => if low == high { end(low) } else { "{end(low)} to {end(high)}" }
+    (some(low), none) => "at least {end(low)}"
+    (none, some(high)) => "at most {end(high)}"
+    (none, none) => "unknown"
+  }
+}
+
+// Reads as a Duration does, with up to three more places.
+fn duration(nanos: Nanos) -> Text {
+  (sign, length) = (if nanos < 0 { "-" } else { "" }, nanos.abs())
+  (unit, places, name): (Int, Size, Str) = if 0 < length < second {
+    (millisecond, 6, "ms")
+  } else {
+    (second, 9, "s")
+  }
+
+  number = "{length / unit}.{Int(length % unit).zero_pad(places)}"
+  "{sign}{number.without_trailing_zeros()}{name}"
+}
