@@ -1,0 +1,70 @@
+// Works out how far apart events can be. A *timing* gives each event a true time, no earlier than
+// those that it waits for, and keeps the gaps that the steady clocks measured.
+import ./ranges { Nanos, Range }
+import ./schedule { Schedule, previous }
+
+// The time of `to` less that of `from` is at most `most`.
+data Limit { from: Size, to: Size, most: Nanos }
+
+// All the timings that keep within the limits. `anchors` has one event from each steady clock.
+pub type Timings { event_count: Size, limits: List<Limit>, anchors: List<Size> }
+
+// `gaps` has each event's time since the one before it on its machine, and `is_steady` says which
+// machines' gaps to believe. Returns none if no timing fits.
+pub fn Timings.of(order: Schedule, gaps: [Nanos], is_steady: [Bool]) -> Timings? {
+  // One pass over the limits in this order follows a chain of any length back in time, and then one
+  // clock forward.
+  var limits = List<Limit>(), anchors = List<Size>()
+  for event in reverse order.events {
+    for direct in [previous(order.nodes, event), order.nodes[event].cause] {
+      if direct is some(earlier) { limits.push(Limit { from: event, to: earlier, most: 0 }) }
+    }
+
+    if is_steady[order.nodes[event].machine] and previous(order.nodes, event) is some(before) {
+      limits.push(Limit { from: event, to: before, most: -gaps[event] })
+    }
+  }
+
+  for event, node in order.nodes {
+    if not is_steady[node.machine] { continue }
+    match previous(order.nodes, event) {
+      some(before) => limits.push(Limit { from: before, to: event, most: gaps[event] })
+      none => anchors.push(event)
+    }
+  }
+
+  // If any timing fits, so does one that has ended by zero.
+  timings = Timings { event_count: order.nodes.size, limits, anchors }
+  var ranges = List.filled(timings.event_count, Range { high: 0 })
+  if timings.settle(edit ranges) { timings } else { none }
+}
+
+// The range of each event's time less that of `zero`.
+pub fn Timings.since(self, zero: Size) -> List<Range> {
+  var ranges = List.filled(@event_count, Range {})
+  ranges[zero] = Range { low: 0, high: 0 }
+  if not @settle(edit ranges) { panic("some timing fits") }
+  ranges
+}
+
+// Narrows the events' ranges as far as the limits force (Bellman-Ford). Returns false if they would
+// narrow forever. The tightest chain of limits follows each clock at most once, so it takes a pass
+// for each, one to go back from the last, and one to see that nothing changes.
+fn Timings.settle(self, edit ranges: List<Range>) -> Bool {
+  for _ in 0..@anchors.size + 2 {
+    var has_changed = false
+    for limit in @limits {
+      high = ranges[limit.from].high else continue
+      if ranges[limit.to].lower_high(high + limit.most) { has_changed = true }
+    }
+
+    for limit in reverse @limits {
+      low = ranges[limit.to].low else continue
+      if ranges[limit.from].raise_low(low - limit.most) { has_changed = true }
+    }
+
+    if not has_changed { return true }
+  }
+
+  false
+}
