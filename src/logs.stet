@@ -1,6 +1,7 @@
 // Reads the machines' logs, keeping the lines about one payment. README.md describes the format.
 import scan
 import time
+import ./ranges { Nanos }
 import ./trace { Action, Attempt, Message, Step, Trace, can_follow }
 
 // `stamp` is `time` as the log spelled it.
@@ -244,6 +245,12 @@ pub fn Logs.label(self, event: Size) -> Text {
 }
 
 pub fn Logs.time(self, event: Size) -> Moment { @events[event].entry.time.moment() }
+
+// The event's stamp to its last digit, counted from 1970.
+pub fn Logs.nanos(self, event: Size) -> Nanos {
+  (seconds, nanos) = @events[event].entry.time.to_parts()
+  i128(seconds) * ranges.second + nanos
+}
 
 // Finds an event by its label.
 pub fn Logs.find(self, label: Str) -> Size? {

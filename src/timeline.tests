@@ -1,0 +1,49 @@
+import ./model { Faults }
+import ./timing_model { Spread, TimedRun, random_run }
+
+// Tries ten random runs, each with one of its events as zero.
+fn each_run<E>(seed: u32, faults: Faults, check: fn(TimedRun, Size) fails E) {
+  for index in 0..10 {
+    run = random_run(u64(seed) * 10 + u64(index), faults, jumps: index % 2 == 1) else continue
+    check(run, (Int(seed) + index) % run.stamps.size)
+  }
+}
+
+fn modeled(run: TimedRun, zero: Size) -> (List<ClockUse>, Spread) {
+  is_forward = List.filled_by(run.trace.machines.size, machine => not run.went_back(machine))
+  do_all_fit = run.spread(is_forward) is not none
+  clocks = List.filled_by(is_forward.size, machine => {
+    if not is_forward[machine] { return ClockUse.went_back }
+    if do_all_fit or machine == run.machine(zero) { ClockUse.used } else { ClockUse.left_out }
+  })
+
+  (clocks, run.spread(clocks.map(clock => clock is :used)) else panic("one clock fits"))
+}
+
+test "the clocks that are used, and each event's time, are the model's" (
+  seed: u32,
+  faults: Faults,
+) {
+  each_run(seed, faults, (run, zero) => {
+    (clocks, spread) = modeled(run, zero)
+    timeline = Timeline.of(run.history(), zero)
+    expect timeline.clocks == clocks
+    expect timeline.times == List.filled_by(run.stamps.size, event => spread.range(zero, event))
+    if clocks.has(:left_out) { expect timeline.clocks.count(clock => clock is :used) <= 1 }
+  })
+}
+
+test "moving one machine's stamps doesn't change the timeline" (
+  seed: u32,
+  faults: Faults,
+  shift: i32,
+) {
+  each_run(seed, faults, (run, zero) => {
+    var moved = copy run
+    for event, edit stamp in moved.stamps {
+      if run.machine(event) == Int(seed) % run.trace.machines.size { stamp += shift }
+    }
+
+    expect Timeline.of(moved.history(), zero) == Timeline.of(run.history(), zero)
+  })
+}
