@@ -7,6 +7,7 @@ import ./findings
 import ./history { History }
 import ./layout { Layout, Point, lanes_top, margin, text_width, widest }
 import ./shading { Shade }
+import ./timeline { Timeline }
 import ./wording { Line }
 
 // Markup, and the corner where it ends.
@@ -18,32 +19,49 @@ const remark_columns = 80
 const column_gap = 16
 const line_height = 20
 
+const clock_heading = "its own clock"
+const time_heading = "time from T"
+
 pub fn event_lines(lines: [Line], layout: Layout) -> Block {
   label_x = layout.table_x() + column_gap / 2
   clock_x = label_x + widest(lines.map(line => line.label) + ["log:line"]) + column_gap
   gap_x = clock_x + widest(lines.map(line => line.clock)) + column_gap
-  what_x = gap_x + widest(lines.map(line => line.gap)) + column_gap
+  var what_x = gap_x + widest(lines.map(line => line.gap)) + column_gap
 
   top = lanes_top - 9
   var markup: Html = """
     <text class="quiet" x="{label_x}" y="{top}">log:line</text>
-    <text class="quiet" x="{clock_x}" y="{top}">its own clock</text>
+    <text class="quiet" x="{clock_x}" y="{top}">{clock_heading}</text>
 
     """
 
-  var right = what_x + text_width("its own clock")
+  // The clock's heading may reach past the gaps.
+  time_x = max(what_x, clock_x + text_width(clock_heading) + column_gap)
+  times = lines.filter_map(line => line.time)
+  if not times.is_empty() {
+    markup.add("<text class=\"quiet\" x=\"{time_x}\" y=\"{top}\">{time_heading}</text>\n")
+    what_x = time_x + max(widest(times), text_width(time_heading)) + column_gap
+  }
+
+  var right = what_x + text_width(clock_heading)
   for event, line in lines {
     at = layout.points[event]
     y = at.y + 4
     parts = phrases(line)
     spans = parts.map(((class, text)) => span(class, text))
     right = max(right, what_x + parts.sum(((_, text)) => text_width("{text} ")))
+    time: Html = if line.time is some(text) {
+      "<text x=\"{time_x}\" y=\"{y}\">{text}</text>\n"
+    } else {
+      ""
+    }
+
     markup.add("""
       <path class="rule" d="M{at.x} {at.y} H{layout.table_x()}"/>
       <text x="{label_x}" y="{y}">{line.label}</text>
       <text class="quiet" x="{clock_x}" y="{y}">{line.clock}</text>
       <text class="quiet" x="{gap_x}" y="{y}">{line.gap}</text>
-      <text x="{what_x}" y="{y}">{spans}</text>
+      {time}<text x="{what_x}" y="{y}">{spans}</text>
 
       """)
   }
@@ -99,9 +117,9 @@ pub fn legend() -> Block {
   Block { markup, right: margin + text_width(note), bottom: 124 }
 }
 
-pub fn summary(history: History, top: Int, right: Int) -> Block {
+pub fn summary(history: History, timeline: Timeline?, top: Int, right: Int) -> Block {
   var markup: Html = "", y = top
-  for finding in findings.of(history) {
+  for finding in findings.of(history, timeline) {
     markup.add("<text class='{finding.tone.name}' x='{margin}' y='{y + line_height}'>•</text>\n")
     width = F64(right - margin - column_gap)
     for text in wrapping.at_spaces(finding.text, width, part => F64(text_width(part))) {

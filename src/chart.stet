@@ -5,19 +5,20 @@ import ./diagram
 import ./history { History }
 import ./layout { Layout, margin, text_width }
 import ./shading
+import ./timeline { Timeline }
 import ./wording
 
 const style: Html = embed "style.html"
 
-pub fn svg(history: History, selected: Size?) -> Text {
+pub fn svg(history: History, selected: Size?, timeline: Timeline? = none) -> Text {
   layout = Layout.of(history)
   title = "Payment {history.logs.payment}"
-  lines = List.filled_by(layout.points.size, event => wording.line(history, event))
+  lines = List.filled_by(layout.points.size, event => wording.line(history, event, timeline))
   (legend, table) = (captions.legend(), captions.event_lines(lines, layout))
 
   // The heading's font is less than twice as wide as the rest.
   right = max(max(legend.right, table.right), margin + 2 * text_width(title))
-  summary = captions.summary(history, table.bottom + 12, right)
+  summary = captions.summary(history, timeline, table.bottom + 12, right)
   (width, height) = (right + margin, summary.bottom + margin)
   picture: Html = """
     <svg xmlns="http://www.w3.org/2000/svg" width="{width}" height="{height}" viewBox="0 0 {width} {height}">

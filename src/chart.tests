@@ -1,4 +1,7 @@
+import ./model { Faults }
+import ./picture { Picture }
 import ./samples { logs_of }
+import ./timing_model
 
 fn chart_of(texts: [Str]) -> Text { svg(History.of(logs_of(texts), :at_most_once), none) }
 
@@ -38,4 +41,23 @@ test "says in words what's ambiguous, beside the receipt and below the chart" {
   chart = chart_of(["a: send m to b; send m to b", "b: recv m from a"])
   expect chart.contains("[ambiguous: attempt 1 or 2]")
     and chart.contains("Maybe lost: attempt 1 or 2.")
+}
+
+test "a timeline changes no order, arrow, verdict or shade" (seed: u64, faults: Faults, pick: u8) {
+  history = (timing_model.random_run(seed, faults, jumps: true) else return).history()
+  timeline = Timeline.of(history, Int(pick) % history.logs.events.size)
+  (plain, timed) = (Picture.of(history), Picture.of(history, none, timeline))
+  expect timed.points == plain.points and timed.arrows == plain.arrows
+  for on in history.causes.order.events {
+    expect verdict_beside(timed, on) == verdict_beside(plain, on)
+    (plain_shade, timed_shade) = (plain.shade_of(on), timed.shade_of(on))
+    for at in plain.points {
+      expect timed.color_at(timed_shade, at) == plain.color_at(plain_shade, at)
+    }
+  }
+}
+
+fn verdict_beside(picture: Picture, event: Size) -> Text? {
+  texts = picture.texts_beside(event)
+  texts[texts.size - 1].cut('[').1?.cut(']').0
 }

@@ -2,12 +2,13 @@
 import ./history { History }
 import ./pools { Exchange }
 import ./schedule
+import ./timeline { Timeline }
 import ./trace { Message }
 import ./wording { Tone }
 
 pub data Finding { tone: Tone, text: Text }
 
-pub fn of(history: History) -> List<Finding> {
+pub fn of(history: History, timeline: Timeline? = none) -> List<Finding> {
   var found = List<Finding>()
   for message, exchange in pools.exchanges(history.logs.trace()) {
     if about_message(history, message, exchange) is some(finding) { found.push(finding) }
@@ -23,7 +24,9 @@ pub fn of(history: History) -> List<Finding> {
     found.push(Finding { tone: :unknown, text })
   }
 
-  found + about_clocks(history)
+  found.append(about_clocks(history))
+  if timeline is some(shown) { found.append(about_timeline(history, shown)) }
+  found
 }
 
 // Returns none for a message that was sent once and received once.
@@ -103,4 +106,28 @@ fn about_clocks(history: History) -> List<Finding> {
     text = "{lead}: {effect} happened after {cause}, but is stamped {inversion.amount} earlier."
     Finding { tone: :plain, text }
   })
+}
+
+// Says what T is, and then what became of each clock that stamped an event.
+fn about_timeline(history: History, timeline: Timeline) -> List<Finding> {
+  (logs, nodes) = (history.logs, history.causes.order.nodes)
+  home = nodes[timeline.zero].machine
+  var texts: List<Text> = [
+    "T is the time of {logs.label(timeline.zero)}. Ranges assume that the clocks ran steadily.",
+  ]
+
+  for event, node in nodes {
+    if schedule.previous(nodes, event) is not none { continue }
+    clock = "The clock of {logs.machines[node.machine]}"
+    match timeline.clocks[node.machine] {
+      :went_back => texts.push("{clock} isn't used, since it went back.")
+      :left_out => texts.push("{clock} isn't used, since no steady clocks fit the logs.")
+      :used => if node.machine != home and timeline.clocks[home] is :used {
+        lead = timeline.clock_lead(logs, event).as_duration()
+        texts.push("{clock} minus that of {logs.machines[home]} is {lead}.")
+      }
+    }
+  }
+
+  texts.map(text => Finding { tone: :plain, text })
 }

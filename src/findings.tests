@@ -1,7 +1,9 @@
 import time
 import ./logs { Logs }
 import ./model { Faults }
+import ./ranges { Range }
 import ./samples { history_of, logs_of, numbers_in, written_and_read }
+import ./timing_model
 
 fn texts_of(logs: Logs) -> List<Text> {
   of(History.of(logs, :at_most_once)).map(finding => finding.text)
@@ -152,4 +154,39 @@ test "a clock is blamed only for an order that every explanation has" (seed: u32
         and logs.time(effect) < logs.time(cause)
     }
   }
+}
+
+test "a timeline's findings are plain, come last, and take the clocks in order" (
+  seed: u64,
+  faults: Faults,
+  pick: u8,
+) {
+  run = timing_model.random_run(seed, faults, jumps: true) else return
+  (history, zero) = (run.history(), Int(pick) % run.stamps.size)
+  (timeline, home) = (Timeline.of(history, zero), run.machine(zero))
+  spread =
+    run.spread(timeline.clocks.map(clock => clock is :used)) else panic("the used clocks fit")
+  var added: List<Text> = [
+    "T is the time of {history.logs.label(zero)}. Ranges assume that the clocks ran steadily.",
+  ]
+  for machine, name in run.trace.machines {
+    last = run.trace.steps.find_last_where(step => step.machine == machine) else continue
+    if run.went_back(machine) {
+      added.push("The clock of {name} isn't used, since it went back.")
+    } else if timeline.clocks[machine] is not :used {
+      added.push("The clock of {name} isn't used, since no steady clocks fit the logs.")
+    } else if machine != home and not run.went_back(home) {
+      (back, stamped) = (spread.range(last, zero), run.stamps[last] - run.stamps[zero])
+      lead = Range {
+        low: back.low.map(low => low + stamped),
+        high: back.high.map(high => high + stamped),
+      }
+
+      added.push(
+        "The clock of {name} minus that of {run.trace.machines[home]} is {lead.as_duration()}."
+      )
+    }
+  }
+
+  expect of(history, timeline) == of(history) + added.map(text => Finding { tone: :plain, text })
 }

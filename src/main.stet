@@ -6,6 +6,7 @@ import ./chart
 import ./history { History }
 import ./logs { Log, Logs, Payment, are_well_formed }
 import ./report
+import ./timeline { Timeline }
 import ./wording
 
 // Charts one payment's messages from several machines' logs, ordered by cause and not by clock.
@@ -15,6 +16,7 @@ data Options {
   text: Bool,        // write a table in place of the SVG
   payment: Text?,    // which payment to chart, if the logs have several
   select: Text?,     // shade all that could have influenced the event on this line of a log
+  zero: Text?,       // show each event's time from the event on this line of a log
   duplicates: Bool,  // allow that the network may deliver one attempt more than once
 }
 
@@ -24,7 +26,8 @@ Options is cli.Cli {
   logs as "LOG",
   out as "-o --out FILE",
   payment as "-p --payment ID",
-  select as "-s --select MACHINE:LINE"
+  select as "-s --select MACHINE:LINE",
+  zero as "--zero MACHINE:LINE"
 }
 
 // The ways that a run can fail. Each one holds the message for the user.
@@ -60,7 +63,7 @@ fn read_logs(options: Options) -> Logs {
   }
 }
 
-fn find_selected(logs: Logs, label: Text?) -> Size? {
+fn find_event(logs: Logs, label: Text?) -> Size? {
   wanted = try label
   logs.find(wanted) else fail Failure.bad_input("payment {logs.payment} has no event at {wanted}")
 }
@@ -83,8 +86,8 @@ fn write_output(options: Options, output: Str) {
 fn run(options: Options) {
   // So the claims in rules.stet apply to whatever is shown or refused.
   claim before History.of(given, _) { are_well_formed(given.events) }
-  claim before chart.svg(shown, _) { shown.is_of(shown.logs.trace()) }
-  claim before report.text(shown, _) { shown.is_of(shown.logs.trace()) }
+  claim before chart.svg(shown, _, _) { shown.is_of(shown.logs.trace()) }
+  claim before report.text(shown, _, _) { shown.is_of(shown.logs.trace()) }
 
   // Nothing is written until --out is known to be none of the logs.
   claim before io.save_or_print(_, _) { check_output(options) returned _ }
@@ -92,7 +95,8 @@ fn run(options: Options) {
   // A path that can't be looked up is reported later, when it's read or written.
   check_output(options) catch io.Error(_) {}
   logs = read_logs(options)
-  selected = find_selected(logs, options.select)
+  selected = find_event(logs, options.select)
+  zero = find_event(logs, options.zero)
   history = History.of(
     logs,
     if options.duplicates { :repeatable } else { :at_most_once },
@@ -100,7 +104,13 @@ fn run(options: Options) {
     fail Failure.contradiction(wording.contradiction(logs, deadlock))
   }
 
-  output = if options.text { report.text(history, selected) } else { chart.svg(history, selected) }
+  timeline = zero.map(event => Timeline.of(history, event))
+  output = if options.text {
+    report.text(history, selected, timeline)
+  } else {
+    chart.svg(history, selected, timeline)
+  }
+
   write_output(options, output) catch e {
     fail Failure.write_failed("couldn't write the output: {e}")
   }

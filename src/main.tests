@@ -48,6 +48,40 @@ test "marks what bears on the selected event" with scenarios {
   })
 }
 
+test "--zero adds a column of times, and compares the clocks" with scenarios {
+  with_logs(() => {
+    expect run_command("--text bank.log switch.log --zero bank:2").stdout == """
+      Payment P1
+
+      bank:1    09:00:00Z       T-5s           send pay to switch [maybe lost]
+      bank:2    09:00:05Z  +5s  T+0s           timed out
+      bank:3    09:00:05Z  +0s  T+0s           retry pay to switch, attempt 2 [maybe lost]
+      switch:1  08:59:58Z       at least T-5s  receive pay from bank [ambiguous: attempt 1 or 2]
+
+      - pay from bank to switch was sent twice and received once. Maybe lost: attempt 1 or 2.
+      - Clocks disagree: switch:1 happened after bank:1, but is stamped 2s earlier.
+      - T is the time of bank:2. Ranges assume that the clocks ran steadily.
+      - The clock of switch minus that of bank is at most -2s.
+
+      """
+
+    command = "bank.log switch.log --zero bank:2 -s switch:1 -p P1 --duplicates -o chart.svg"
+    expect run_command(command) == CommandResult {}
+    saved = read_file("chart.svg") else ""
+    expect saved.contains(">at least T-5s<") and saved.contains("that of bank is at most -2s.<")
+  })
+}
+
+test "--zero is refused as --select is, even ahead of a contradiction" with scenarios {
+  with_logs(() => {
+    write_file("a", "2027-01-08T09:00:00Z P1 recv m from b\n2027-01-08T09:00:00Z P1 send m to b")
+    write_file("b", "2027-01-08T09:00:00Z P1 recv m from a\n2027-01-08T09:00:00Z P1 send m to a")
+    (option, label): (Str, Str) = (each("--select", "--zero"), each("a:3", "a:01", "c:1", "a"))
+    expect run_command("a b {option} {label}") == refusal("payment P1 has no event at {label}")
+    expect run_command("a b {option} a:1").exit_code == 1
+  })
+}
+
 test "--duplicates allows that both receipts were of one attempt" with scenarios {
   with_logs(() => {
     write_file("switch.log", "{switch}\n{switch}")

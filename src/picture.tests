@@ -2,6 +2,7 @@
 import ./chart
 import ./history { History }
 import ./layout { Point, row_height }
+import ./timeline { Timeline }
 
 pub data Lane { name: Text, x: Int }
 
@@ -11,8 +12,8 @@ pub data DrawnArrow { kind: Text, from: Point, to: Point, tip: Point, heading: F
 // `points` has each event's place, which is found by its row's label and its machine's lane.
 pub data Picture { svg: Text, lanes: List<Lane>, points: List<Point>, arrows: List<DrawnArrow> }
 
-pub fn Picture.of(history: History, selected: Size? = none) -> Picture {
-  svg = chart.svg(history, selected)
+pub fn Picture.of(history: History, selected: Size? = none, timeline: Timeline? = none) -> Picture {
+  svg = chart.svg(history, selected, timeline)
   lanes = pieces(svg, `<path class="lane`).map(lane => Lane {
     name: between(between(lane, `<text class="machine"`, "<"), ">", "<"),
     x: number(lane, `d="M`),
@@ -52,6 +53,17 @@ pub fn Picture.texts_beside(self, event: Size) -> List<Text> {
     .filter(text => (number(text, ` y="`) - @points[event].y).abs() < row_height / 2)
     .map(text => between(text, ">", "</text>").replace("&#39;", "'"))
 }
+
+// Where each text element on this baseline begins, to the right of the lanes, and what it reads as.
+pub fn Picture.cells_at(self, y: Int) -> List<(Int, Text)> {
+  table = between(@svg, `<g class="over">`, `<path class="lane`)
+  pieces(table, "<text").filter(text => number(text, ` y="`) == y).map(text => {
+    words = pieces(text.cut_text("</text>").0, ">").map(piece => Text(piece.cut('<').0)).join("")
+    (number(text, ` x="`), words.trim().replace("&#39;", "'"))
+  })
+}
+
+pub fn Picture.width(self) -> Int { number(@svg, ` width="`) }
 
 // The centers of the question marks on the lanes.
 pub fn Picture.question_marks(self) -> List<Point> {

@@ -10,6 +10,15 @@ const millisecond = 1_000_000
 // An end that's none is unbounded.
 pub data Range { low: Nanos? = none, high: Nanos? = none }
 
+pub fn Range.exactly(value: Nanos) -> Range { Range { low: value, high: value } }
+
+// The range of any value in this one less any in the other.
+pub fn Range.minus(self, other: Range) -> Range {
+  Range { low: difference(@low, other.high), high: difference(@high, other.low) }
+}
+
+fn difference(first: Nanos?, other: Nanos?) -> Nanos? { (try first) - (try other) }
+
 // Raises the low end to `low`, if that's higher. Returns whether it was.
 pub fn Range.raise_low(edit self, low: Nanos) -> Bool {
   if @low is some(known) and known >= low { return false }

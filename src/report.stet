@@ -4,6 +4,7 @@ import unicode
 import ./findings
 import ./history { History }
 import ./influence { Bearing }
+import ./timeline { Timeline }
 import ./wording
 
 table mark(bearing: Bearing) -> Str {
@@ -13,13 +14,14 @@ table mark(bearing: Bearing) -> Str {
   :unrelated => ""
 }
 
-pub fn text(history: History, selected: Size?) -> Text {
+pub fn text(history: History, selected: Size?, timeline: Timeline? = none) -> Text {
   var rows = List<List<Text>>()
   for event in history.causes.order.events {
-    line = wording.line(history, event)
+    line = wording.line(history, event, timeline)
     verdict = if line.verdict is some(found) { "[{found.text}]" } else { "" }
     what = [line.deed, verdict, line.remark].filter(part => not part.is_empty()).join(" ")
     var row: List<Text> = [line.label, line.clock, line.gap, what]
+    if line.time is some(time) { row.insert(row.size - 1, time) }
     if selected is some(on) {
       row.insert(0, mark(history.causes.influence.bearing(event, on)))
     }
@@ -33,7 +35,7 @@ pub fn text(history: History, selected: Size?) -> Text {
     output.add("\n> selected   * must have come before it   ? may have influenced it\n")
   }
 
-  found = findings.of(history)
+  found = findings.of(history, timeline)
   if not found.is_empty() { output.add("\n") }
   for finding in found {
     output.add("- {printf.replace_control_chars(finding.text)}\n")

@@ -1,6 +1,7 @@
 // Puts every event on one timeline. It's worked out from a finished history, so it can't affect
 // what caused what.
 import ./history { History }
+import ./logs { Logs }
 import ./pairing { Pairing }
 import ./ranges { Nanos, Range }
 import ./schedule { previous }
@@ -47,4 +48,10 @@ fn Timeline.from_gaps(trace: Trace, pairing: Pairing, gaps: [Nanos], zero: Size)
 
   timings = fitting else panic("a single clock fits unless it went back")
   Timeline { zero, clocks, times: timings.since(zero) }
+}
+
+// How far the clock that stamped this event is ahead of the one that stamped zero, if both are
+// used.
+pub fn Timeline.clock_lead(self, logs: Logs, event: Size) -> Range {
+  Range.exactly(logs.nanos(event) - logs.nanos(@zero)).minus(@times[event])
 }

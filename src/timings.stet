@@ -42,7 +42,7 @@ pub fn Timings.of(order: Schedule, gaps: [Nanos], is_steady: [Bool]) -> Timings?
 // The range of each event's time less that of `zero`.
 pub fn Timings.since(self, zero: Size) -> List<Range> {
   var ranges = List.filled(@event_count, Range {})
-  ranges[zero] = Range { low: 0, high: 0 }
+  ranges[zero] = Range.exactly(0)
   if not @settle(edit ranges) { panic("some timing fits") }
   ranges
 }

@@ -2,16 +2,25 @@
 import ./history { History }
 import ./logs { Logs }
 import ./schedule { Deadlock }
+import ./timeline { Timeline }
 
 pub type Tone = plain | doubt | loss | unknown
 
 // What became of a send, or where a receipt came from.
 pub data Verdict { tone: Tone, text: Text }
 
-// `clock` is the time of day as the log wrote it.
-pub data Line { label: Text, clock: Text, gap: Text, deed: Text, verdict: Verdict?, remark: Text }
+// `clock` is the time of day as the log wrote it, and `time` is its place on the timeline.
+pub data Line {
+  label: Text,
+  clock: Text,
+  gap: Text,
+  time: Text?,
+  deed: Text,
+  verdict: Verdict?,
+  remark: Text,
+}
 
-pub fn line(history: History, event: Size) -> Line {
+pub fn line(history: History, event: Size, timeline: Timeline? = none) -> Line {
   entry = history.logs.events[event].entry
   (deed, verdict): (Text, Verdict?) = match entry.action {
     :send(message, 1) => ("send {message.name} to {message.to}", fate(history, event))
@@ -31,7 +40,8 @@ pub fn line(history: History, event: Size) -> Line {
   }
 
   clock = entry.stamp["2027-01-08T".size..]
-  Line { label: history.logs.label(event), clock, gap, deed, verdict, remark: entry.remark }
+  time = timeline?.times[event].as_time()
+  Line { label: history.logs.label(event), clock, gap, time, deed, verdict, remark: entry.remark }
 }
 
 fn fate(history: History, send: Size) -> Verdict? {
