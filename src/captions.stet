@@ -74,6 +74,7 @@ fn phrases(line: Line) -> List<(Text, Text)> {
   var parts = List<(Text, Text)>()
   if not line.deed.is_empty() { parts.push(("deed", line.deed)) }
   if line.verdict is some(verdict) { parts.push((verdict.tone.name, "[{verdict.text}]")) }
+  if not line.transit.is_empty() { parts.push(("transit", line.transit)) }
   if not line.remark.is_empty() {
     parts.push(("remark", unicode.truncate(line.remark, remark_columns)))
   }

@@ -42,3 +42,12 @@ fn expect_apart(cells: [(Int, Text)], right: Int) {
     expect x + text_width("{text} ") <= (cells.get(index + 1)?.0 else right)
   }
 }
+
+test "a time in transit is between the verdict and the remark" {
+  logs =
+    samples.logs_of(["a: send m to b; recv ok from b in time", "b: recv m from a; send ok to a"])
+  history = History.of(logs, :at_most_once)
+  picture = Picture.of(history, none, Timeline.of(history, 0))
+  expect picture.cells_at(picture.points[1].y + 4)[4].1
+    == "receive ok from b [sent at b:2] (took 0s) in time"
+}

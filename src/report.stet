@@ -19,7 +19,8 @@ pub fn text(history: History, selected: Size?, timeline: Timeline? = none) -> Te
   for event in history.causes.order.events {
     line = wording.line(history, event, timeline)
     verdict = if line.verdict is some(found) { "[{found.text}]" } else { "" }
-    what = [line.deed, verdict, line.remark].filter(part => not part.is_empty()).join(" ")
+    what =
+      [line.deed, verdict, line.transit, line.remark].filter(part => not part.is_empty()).join(" ")
     var row: List<Text> = [line.label, line.clock, line.gap, what]
     if line.time is some(time) { row.insert(row.size - 1, time) }
     if selected is some(on) {

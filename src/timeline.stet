@@ -5,7 +5,7 @@ import ./logs { Logs }
 import ./pairing { Pairing }
 import ./ranges { Nanos, Range }
 import ./schedule { previous }
-import ./timings { Timings }
+import ./timings { Timings, Trip }
 import ./trace { Trace }
 
 pub type ClockUse =
@@ -13,8 +13,9 @@ pub type ClockUse =
   | went_back
   | left_out  // No timing fits all the clocks that didn't go back.
 
-// `clocks` is by machine. `times` is by event, and is measured from the event `zero`.
-pub data Timeline { zero: Size, clocks: List<ClockUse>, times: List<Range> }
+// `clocks` is by machine. `times` is by event, and is measured from the event `zero`. `transits` is
+// by event too, and has a range for each receipt whose send is sure to be logged.
+pub data Timeline { zero: Size, clocks: List<ClockUse>, times: List<Range>, transits: List<Range?> }
 
 pub fn Timeline.of(history: History, zero: Size) -> Timeline {
   Timeline.from_gaps(history.logs.trace(), history.causes.pairing, exact_gaps(history), zero)
@@ -47,7 +48,21 @@ fn Timeline.from_gaps(trace: Trace, pairing: Pairing, gaps: [Nanos], zero: Size)
   }
 
   timings = fitting else panic("a single clock fits unless it went back")
-  Timeline { zero, clocks, times: timings.since(zero) }
+  trips = logged_trips(trace, pairing)
+  var transits: List<Range?> = List.filled(trace.steps.size, none)
+  for index, transit in timings.transits(trips) { transits[trips[index].receipt] = transit }
+  Timeline { zero, clocks, times: timings.since(zero), transits }
+}
+
+fn logged_trips(trace: Trace, pairing: Pairing) -> List<Trip> {
+  var trips = List<Trip>()
+  for receipt, step in trace.steps {
+    if step.action is not :receive(_, _) or pairing.may_be_unlogged(receipt) { continue }
+    sends = pairing.candidates(receipt)
+    trips.push(Trip { first: sends[0], last: sends[sends.size - 1], receipt })
+  }
+
+  trips
 }
 
 // How far the clock that stamped this event is ahead of the one that stamped zero, if both are

@@ -47,3 +47,45 @@ test "moving one machine's stamps doesn't change the timeline" (
     expect Timeline.of(moved.history(), zero) == Timeline.of(run.history(), zero)
   })
 }
+
+test "each time in transit is the model's" (seed: u32, faults: Faults) {
+  each_run(seed, faults, (run, zero) => {
+    (_, spread) = modeled(run, zero)
+    expected = List.filled_by(run.stamps.size, event => modeled_transit(run, spread, event))
+    expect Timeline.of(run.history(), zero).transits == expected
+  })
+}
+
+fn modeled_transit(run: TimedRun, spread: Spread, event: Size) -> Range? {
+  if not run.world.sources.has(event) { return none }
+  var sends = List<Int>()
+  for world in run.worlds { sends.push(try world.sources[event]) }
+  Range {
+    low: max(spread.range(try sends.max(), event).low else 0, 0),
+    high: spread.range(try sends.min(), event).high,
+  }
+}
+
+fn is_in(value: Nanos, range: Range) -> Bool {
+  (range.low else value) <= value <= (range.high else value)
+}
+
+test "with steady clocks, every range holds what really happened" (
+  seed: u64,
+  faults: Faults,
+  pick: u8,
+) {
+  run = random_run(seed, faults, jumps: false) else return
+  (history, zero) = (run.history(), Int(pick) % run.stamps.size)
+  timeline = Timeline.of(history, zero)
+  expect timeline.clocks.all(clock => clock is :used)
+  for event, time in run.times {
+    expect is_in(time - run.times[zero], timeline.times[event])
+    lead = (run.stamps[event] - time) - (run.stamps[zero] - run.times[zero])
+    expect is_in(lead, timeline.clock_lead(history.logs, event))
+    if timeline.transits[event] is some(transit) {
+      send = run.world.sources[event] else panic("only a logged send has a time in transit")
+      expect is_in(time - run.times[send], transit)
+    }
+  }
+}

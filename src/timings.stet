@@ -6,6 +6,9 @@ import ./schedule { Schedule, previous }
 // The time of `to` less that of `from` is at most `most`.
 data Limit { from: Size, to: Size, most: Nanos }
 
+// A receipt, and the first and last of the sends that it could be from.
+pub data Trip { first: Size, last: Size, receipt: Size }
+
 // All the timings that keep within the limits. `anchors` has one event from each steady clock.
 pub type Timings { event_count: Size, limits: List<Limit>, anchors: List<Size> }
 
@@ -45,6 +48,25 @@ pub fn Timings.since(self, zero: Size) -> List<Range> {
   ranges[zero] = Range.exactly(0)
   if not @settle(edit ranges) { panic("some timing fits") }
   ranges
+}
+
+// The range of each trip's time in transit. A chain of limits that follows a clock can pass through
+// that clock's anchor at no cost, so one search from each anchor serves all the trips. A chain that
+// follows no clock can only show that a trip took at least zero.
+pub fn Timings.transits(self, trips: [Trip]) -> List<Range> {
+  var transits = List.filled(trips.size, Range { low: 0 })
+  for anchor in @anchors {
+    ranges = @since(anchor)
+    for index, trip in trips {
+      arrival = ranges[trip.receipt]
+      if arrival.minus(ranges[trip.last]).low is some(low) { _ = transits[index].raise_low(low) }
+      if arrival.minus(ranges[trip.first]).high is some(high) {
+        _ = transits[index].lower_high(high)
+      }
+    }
+  }
+
+  transits
 }
 
 // Narrows the events' ranges as far as the limits force (Bellman-Ford). Returns false if they would

@@ -1,6 +1,7 @@
 // Describes events in words, for both the chart and the text report.
 import ./history { History }
 import ./logs { Logs }
+import ./ranges { Range }
 import ./schedule { Deadlock }
 import ./timeline { Timeline }
 
@@ -17,6 +18,7 @@ pub data Line {
   time: Text?,
   deed: Text,
   verdict: Verdict?,
+  transit: Text,
   remark: Text,
 }
 
@@ -41,7 +43,23 @@ pub fn line(history: History, event: Size, timeline: Timeline? = none) -> Line {
 
   clock = entry.stamp["2027-01-08T".size..]
   time = timeline?.times[event].as_time()
-  Line { label: history.logs.label(event), clock, gap, time, deed, verdict, remark: entry.remark }
+  transit = took(timeline?.transits[event])
+  Line {
+    label: history.logs.label(event),
+    clock,
+    gap,
+    time,
+    deed,
+    verdict,
+    transit,
+    remark: entry.remark,
+  }
+}
+
+// It goes without saying that a message took at least 0s.
+fn took(transit: Range?) -> Text {
+  range = transit else return ""
+  if range.low == 0 and range.high is none { "" } else { "(took {range.as_duration()})" }
 }
 
 fn fate(history: History, send: Size) -> Verdict? {
