@@ -10,6 +10,10 @@ const millisecond = 1_000_000
 // An end that's none is unbounded.
 pub data Range { low: Nanos? = none, high: Nanos? = none }
 
+pub spec fn Range.holds(self, value: Int) -> Bool {
+  (if @low is some(low) { low <= value }) and (if @high is some(high) { value <= high })
+}
+
 pub fn Range.exactly(value: Nanos) -> Range { Range { low: value, high: value } }
 
 // The range of any value in this one less any in the other.
