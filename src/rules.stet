@@ -7,7 +7,9 @@ import ./logs { Logs }
 import ./pairing
 import ./pools { Delivery }
 import ./precedence
+import ./ranges { Nanos }
 import ./runs { Run, can_be_explained, is_incomplete, must_precede }
+import ./timeline { Timeline }
 import ./trace { Message, Trace }
 import ./wording { Line }
 
@@ -207,4 +209,57 @@ pub proof fn shades_are_true(history: History, trace: Trace, event: Size, select
   // Once for what must come before, and once for what must come after.
   pairing.precedence_is_exact(causes.pairing, trace, event, selected)
   pairing.precedence_is_exact(causes.pairing, trace, selected, event)
+}
+
+// Whether the run could have happened at these times, which may tie, with every clock that the
+// timeline uses running steadily and stamping exactly.
+spec fn are_true_times(times: [Nanos], run: Run, logs: Logs, timeline: Timeline) -> Bool {
+  times.size == run.times.size == logs.events.size
+    and (every first in 0..times.size {
+      every second in 0..times.size {
+        if run.times[first] < run.times[second] { times[first] <= times[second] }
+      }
+    })
+    and every first, event in logs.events {
+      every second, other in logs.events {
+        if event.machine == other.machine and timeline.clocks.get(event.machine) == :used {
+          times[second] - times[first] == logs.nanos(second) - logs.nanos(first)
+        }
+      }
+    }
+}
+
+// Rule 10. An event's time, its time in transit and its clock's lead are all within their ranges.
+pub proof fn ranges_hold_the_truth(
+  history: History,
+  run: Run,
+  timeline: Timeline,
+  times: List<Nanos>,
+  event: Size,
+) {
+  spec logs = history.logs
+  spec trace = logs.trace()
+  spec zero = timeline.zero
+
+  require explains(run, history, trace), event < trace.steps.size, zero < trace.steps.size
+  require timeline == Timeline.of(history, zero)
+  require are_true_times(times, run, logs, timeline)
+
+  claim timeline.times[event].holds(times[event] - times[zero])
+  claim if timeline.transits[event] is some(transit) {
+    run.sources[event] is some(send) and transit.holds(times[event] - times[send])
+  }
+
+  claim if timeline.clock_lead(logs, event) returns lead {
+    lead.holds((logs.nanos(event) - times[event]) - (logs.nanos(zero) - times[zero]))
+  }
+
+  pairing.runs_keep_precedence(history.causes.pairing, trace, run)
+  prove timeline.is_timing(history, times)
+  prove timeline.holds(trace, history.causes.pairing, times)
+  if trace.is_receipt(event) {
+    // The true send is between the first and last candidates.
+    pairing.source_is_a_candidate(history.causes.pairing, trace, run, event)
+    pairing.candidates_are_in_order(history.causes.pairing, trace, event)
+  }
 }

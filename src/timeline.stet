@@ -5,7 +5,7 @@ import ./logs { Logs }
 import ./pairing { Pairing }
 import ./ranges { Nanos, Range }
 import ./schedule { previous }
-import ./timings { Timings, Trip }
+import ./timings { Timings, Trip, fits, hold }
 import ./trace { Trace }
 
 pub type ClockUse =
@@ -17,7 +17,52 @@ pub type ClockUse =
 // by event too, and has a range for each receipt whose send is sure to be logged.
 pub data Timeline { zero: Size, clocks: List<ClockUse>, times: List<Range>, transits: List<Range?> }
 
+// Whether the times put no event ahead of what it waits for, and agree with the used clocks.
+pub spec fn Timeline.is_timing(self, history: History, times: [Nanos]) -> Bool {
+  spec nodes = history.causes.order.nodes
+  times.size == nodes.size == history.logs.events.size
+    and (every event, node in nodes {
+      if node.cause is some(send) { times[send] <= times[event] }
+    })
+    and every event, node in nodes {
+      if event > 0 and nodes[event - 1].machine == node.machine {
+        times[event - 1] <= times[event]
+          and (@clocks.get(node.machine) != :used
+            or times[event] - times[event - 1]
+              == history.logs.nanos(event) - history.logs.nanos(event - 1))
+      }
+    }
+}
+
+// Whether these times are within all the ranges.
+pub spec fn Timeline.holds(self, trace: Trace, pairing: Pairing, times: [Nanos]) -> Bool {
+  hold(@times, times, @zero)
+    and @transits.size == times.size
+    and every receipt, transit in @transits {
+      if transit is some(range) {
+        any trip: Trip {
+          is_trip_to(trip, trace, pairing, receipt) and trip.is_within(range, times)
+        }
+      }
+    }
+}
+
+pub spec fn is_trip_to(trip: Trip, trace: Trace, pairing: Pairing, receipt: Int) -> Bool {
+  trip.receipt == receipt
+    and trace.is_receipt(receipt)
+    and not pairing.is_open(receipt)
+    and pairing.sends_for(receipt).first() == trip.first
+    and pairing.sends_for(receipt).last() == trip.last
+}
+
 pub fn Timeline.of(history: History, zero: Size) -> Timeline {
+  claim result.zero == zero
+  claim every times: List<Nanos> {
+    if history.is_of(history.logs.trace()) and result.is_timing(history, times) {
+      result.holds(history.logs.trace(), history.causes.pairing, times)
+    }
+  }
+
   Timeline.from_gaps(history.logs.trace(), history.causes.pairing, exact_gaps(history), zero)
 }
 
@@ -32,6 +77,19 @@ fn exact_gaps(history: History) -> List<Nanos> {
 
 // This sees no stamps, so it can't matter what any clock was set to.
 fn Timeline.from_gaps(trace: Trace, pairing: Pairing, gaps: [Nanos], zero: Size) -> Timeline {
+  claim result.zero == zero
+  claim every times: List<Nanos> {
+    if trace.steps.size == times.size
+        and fits(
+          times,
+          pairing.precedence.order,
+          gaps,
+          result.clocks.map(clock => clock is :used),
+        ) {
+      result.holds(trace, pairing, times)
+    }
+  }
+
   order = pairing.precedence.order
   var clocks = List.filled(trace.machines.size, ClockUse.used)
   for event, gap in gaps {
@@ -50,11 +108,23 @@ fn Timeline.from_gaps(trace: Trace, pairing: Pairing, gaps: [Nanos], zero: Size)
   timings = fitting else panic("a single clock fits unless it went back")
   trips = logged_trips(trace, pairing)
   var transits: List<Range?> = List.filled(trace.steps.size, none)
-  for index, transit in timings.transits(trips) { transits[trips[index].receipt] = transit }
+  by_trip = timings.transits(trips)
+  for index, trip in trips {
+    invariant every receipt, transit in transits {
+      if transit is some(range) {
+        any at, each in trips { each.receipt == receipt and by_trip[at] == range }
+      }
+    }
+
+    transits[trip.receipt] = by_trip[index]
+  }
+
   Timeline { zero, clocks, times: timings.since(zero), transits }
 }
 
 fn logged_trips(trace: Trace, pairing: Pairing) -> List<Trip> {
+  claim every trip in result { is_trip_to(trip, trace, pairing, trip.receipt) }
+
   var trips = List<Trip>()
   for receipt, step in trace.steps {
     if step.action is not :receive(_, _) or pairing.may_be_unlogged(receipt) { continue }
