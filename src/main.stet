@@ -88,6 +88,7 @@ fn run(options: Options) {
   claim before History.of(given, _) { are_well_formed(given.events) }
   claim before chart.svg(shown, _, _) { shown.is_of(shown.logs.trace()) }
   claim before report.text(shown, _, _) { shown.is_of(shown.logs.trace()) }
+  claim before Timeline.of(timed, _) { timed.is_of(timed.logs.trace()) }
 
   // Nothing is written until --out is known to be none of the logs.
   claim before io.save_or_print(_, _) { check_output(options) returned _ }

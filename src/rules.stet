@@ -263,3 +263,10 @@ pub proof fn ranges_hold_the_truth(
     pairing.candidates_are_in_order(history.causes.pairing, trace, event)
   }
 }
+
+// Rule 12. A timeline adds to a line and changes nothing in it, so the claims above still apply.
+pub proof fn timelines_only_add(history: History, timeline: Timeline, event: Size) {
+  claim if wording.line(history, event, timeline) returns timed {
+    wording.line(history, event) == Line { ..timed, time: none, transit: "" }
+  }
+}

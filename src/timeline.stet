@@ -66,6 +66,26 @@ pub fn Timeline.of(history: History, zero: Size) -> Timeline {
   Timeline.from_gaps(history.logs.trace(), history.causes.pairing, exact_gaps(history), zero)
 }
 
+// Logs that differ only in what each clock was set to have the same timeline. That they have the
+// same causes is history.clocks_change_nothing.
+pub proof fn settings_change_nothing(first: History, second: History, shifts: [Nanos], zero: Size) {
+  require first.is_of(first.logs.trace()), first.logs.trace() == second.logs.trace()
+  require identical(first.causes, second.causes), first.logs.events.size == second.logs.events.size
+  require every index, event in first.logs.events {
+    shifts.get(event.machine) is some(shift)
+      and second.logs.nanos(index) == first.logs.nanos(index) + shift
+  }
+
+  claim if Timeline.of(first, zero) returns timeline and Timeline.of(second, zero) returns other {
+    timeline == other
+  }
+
+  if exact_gaps(first) returns gaps and exact_gaps(second) returns others {
+    prove every event, gap in gaps { gap == others[event] }
+    prove gaps == others
+  }
+}
+
 // Each event's stamp less the one before it on its machine, or 0 if it's the first.
 fn exact_gaps(history: History) -> List<Nanos> {
   (logs, nodes) = (history.logs, history.causes.order.nodes)
