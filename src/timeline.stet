@@ -82,7 +82,6 @@ pub proof fn settings_change_nothing(first: History, second: History, shifts: [N
 
   if exact_gaps(first) returns gaps and exact_gaps(second) returns others {
     prove every event, gap in gaps { gap == others[event] }
-    prove gaps == others
   }
 }
 

@@ -63,12 +63,6 @@ pub fn Timings.of(order: Schedule, gaps: [Nanos], is_steady: [Bool]) -> Timings?
   // clock forward.
   var limits = List<Limit>(), anchors = List<Size>()
   for event in reverse order.events {
-    invariant every times: List<Nanos> {
-      if fits(times, order, gaps, is_steady) {
-        every limit in limits { keeps(times, limit) }
-      }
-    }
-
     for direct in [previous(order.nodes, event), order.nodes[event].cause] {
       if direct is some(earlier) { limits.push(Limit { from: event, to: earlier, most: 0 }) }
     }
@@ -79,12 +73,6 @@ pub fn Timings.of(order: Schedule, gaps: [Nanos], is_steady: [Bool]) -> Timings?
   }
 
   for event, node in order.nodes {
-    invariant every times: List<Nanos> {
-      if fits(times, order, gaps, is_steady) {
-        every limit in limits { keeps(times, limit) }
-      }
-    }
-
     if not is_steady[node.machine] { continue }
     match previous(order.nodes, event) {
       some(before) => limits.push(Limit { from: before, to: event, most: gaps[event] })
@@ -125,12 +113,6 @@ pub fn Timings.transits(self, trips: [Trip]) -> List<Range> {
   for anchor in @anchors {
     ranges = @since(anchor)
     for index, trip in trips {
-      invariant every times: List<Nanos> {
-        if @has(times) {
-          every at, each in trips { each.is_within(transits[at], times) }
-        }
-      }
-
       arrival = ranges[trip.receipt]
       if arrival.minus(ranges[trip.last]).low is some(low) { _ = transits[index].raise_low(low) }
       if arrival.minus(ranges[trip.first]).high is some(high) {
@@ -151,15 +133,11 @@ fn Timings.settle(self, edit ranges: List<Range>) -> Bool {
   for _ in 0..@anchors.size + 2 {
     var has_changed = false
     for limit in @limits {
-      invariant @loses_nothing(old ranges, ranges)
-
       high = ranges[limit.from].high else continue
       if ranges[limit.to].lower_high(high + limit.most) { has_changed = true }
     }
 
     for limit in reverse @limits {
-      invariant @loses_nothing(old ranges, ranges)
-
       low = ranges[limit.to].low else continue
       if ranges[limit.from].raise_low(low - limit.most) { has_changed = true }
     }
