@@ -19,9 +19,36 @@ Open the SVG in a browser, and click an event or Tab to it. Blue shades what mus
 | `--text` | Write a table in place of the SVG. |
 | `-p`, `--payment ID` | The payment to chart. Needed if the logs have several. |
 | `-s`, `--select MACHINE:LINE` | Start with the event on that line of that machine's log selected. |
+| `--zero MACHINE:LINE` | Put every event on one timeline, with the event on that line at zero. |
 | `--duplicates` | Allow that the network delivered one attempt more than once. |
 
 It exits with 1 if the logs contradict each other, with 2 for a bad option or log, and with 3 if it can't write the output. An `--out` that is one of the logs counts as a bad option.
+
+## One timeline
+
+No message arrives before it leaves, which limits how far apart the clocks can be. To see where the time went, put the bank's timeout at zero:
+
+    ../../tmp/main sending-bank.log switch.log receiving-bank.log --text --zero sending-bank:5
+
+These are some of its rows, and the end of its summary. The SVG shows the same.
+
+    sending-bank:4    09:14:07.125Z  +4ms     T-5.002s              retry transfer to switch, attempt 2 [maybe lost]
+    switch:1          09:14:00.870Z           T-4.929s to T-1.853s  receive transfer from sending-bank [ambiguous: attempt 1 or 2] (took 73ms to 8.154s)
+    receiving-bank:1  09:14:11.530Z           T-2.907s to T+337ms   receive credit from switch [sent at switch:4] (took 0s to 168ms)
+    receiving-bank:2  09:14:11.702Z  +172ms   T-2.735s to T+509ms   account credited
+    sending-bank:5    09:14:12.127Z  +5.002s  T+0s                  timed out, customer sees an error
+
+    - T is the time of sending-bank:5. Ranges assume that the clocks ran steadily.
+    - The clock of switch minus that of sending-bank is -9.404s to -6.328s.
+    - The clock of receiving-bank minus that of sending-bank is -934ms to 2.31s.
+
+So the payee was credited between 2.735s before the bank gave up and 509ms after, and these logs can't say which came first.
+
+A *timing* gives each event a true time, with the named event at zero. No event is earlier than one that must have come before it, and the events of a machine whose clock is *used* are exactly as far apart as their stamps say. A range runs from the least to the greatest value over all timings, and reads `at least`, `at most` or `unknown` where it has no end.
+
+- Every clock is used, unless the summary says that it went back. If no timing then fits, every clock but that of the named event's machine is left out too. That's no contradiction, so it exits with 0.
+- `took` is a receipt's time less its send's. For an ambiguous receipt, the low end is from the last attempt that it could be, but not below zero, and the high end is from the first. It's left out if the send may not be logged, or if it's only `at least 0s`.
+- If the named event's clock is used, each other used clock is compared with it. Time zones don't count as a difference.
 
 ## Logs
 
@@ -48,6 +75,8 @@ A machine's log is *incomplete* if the summary says that an attempt, of any of t
 - One send with two unnumbered receipts is shown as a duplicate delivery, and doesn't make the sender's log incomplete, even if that log really dropped a retry.
 - Missing attempts aren't counted off against receipts. Once one is missing, each of its message's unnumbered receipts may be "one that isn't logged". That can call a sure receipt ambiguous, shade amber for blue, or hide a duplicate delivery.
 - Amber can cover too much. When two machines' retries cross, it follows both at once, and so can reach a third machine's message that arrived after the selected event. And a missing attempt 2 is taken to bring news even of what followed attempt 3.
+- `--zero` takes stamps as exact, to the nanosecond. Coarse stamps, drift or an unnoticed jump can make a range wrong. So can a doubled delivery or a missing line that the logs don't show.
+- A range never shows that one event caused another, even if it puts one wholly before the other. Nor does it rule out any attempt of an ambiguous receipt.
 
 ## What's proved, and what's tested
 
@@ -65,13 +94,18 @@ Proved, for any logs that the reader accepts:
 - Whatever influences the selected event in any explanation is chosen for shading. Nothing is chosen that must come after it, or from which no chain of possible messages leads to it.
 - Logs are refused as contradictory exactly when they have no explanation, even with repeats. Where the search for an order gives up, the receipts that it blames wait for each other in a circle.
 - Changing the timestamps in the parsed logs changes no order, pairing or influence, nor whether the logs are refused and for which lines.
+- In any explanation, if the clocks that are used ran steadily and their stamps are exact, each event's time, each time in transit and each difference between clocks is within its range.
+- Moving all of a machine's stamps by the same amount changes no event's time, no time in transit and no choice of clocks.
+- `--zero` adds a time and a time in transit to an event's line, and changes none of its other words.
 
-The proofs start at the parsed events. Apart from the direction of arrows, they stop at each event's row, words, arrows and shade, before those become SVG or a table. They're about runs that finish, so they don't rule out a crash or a hang. An explanation never adds a receipt, nor limits how many sends are missing once one is, so the limits above apply to what's proved too.
+The proofs start at the parsed events. Apart from the direction of arrows, they stop at each event's row, words, arrows, shade and ranges, before those become SVG or a table. They're about runs that finish, so they don't rule out a crash or a hang. An explanation never adds a receipt, nor limits how many sends are missing once one is, so the limits above apply to what's proved too.
 
 Only tested:
 - That the program is no vaguer than it has to be. The proofs would allow it to call a sure receipt ambiguous, to say "maybe lost" where it could tell, to count an impossible pairing as possible, or to allow repeats when it needn't. On random small logs, all of these equal the answers of a model that tries every pairing.
 - That amber is just what a chain of possible messages reaches. That can be too much: with three or more machines, a chain through several ambiguous receipts may need pairings that exclude each other.
 - That an attempt is below a receipt that it could be, and so has no arrow to it, only where retries cross.
+- Which clocks `--zero` uses, which receipts get a time in transit, and that no range is wider than it has to be. The proofs would allow every range to be `unknown`. On random small logs, all of these equal the answers of a model that compares every two events.
+- Turning a stamp into nanoseconds and a range into words, and that `--zero` moves no row, arrow or shade and makes no columns overlap. A script checks a table of 500,000 events against their true times.
 - The finished SVG and table. Tests read them back for random small logs, and check each arrow, stub, question mark, verdict and mark, and the shade's color on the lanes and behind the text. A script checks rows and arrows at up to 10,000 events, and another clicks in Chromium.
 - The summary below the chart, the attempts' numbers in each line, and the wording of a contradiction.
 - Turning lines into events and their labels, with none dropped for any mix of LF and CR.

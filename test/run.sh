@@ -12,5 +12,9 @@ cmp chart.svg "$example/chart.svg"
 grep -qF 'receive transfer from sending-bank [ambiguous: attempt 1 or 2]' out
 grep -qF 'send credit to receiving-bank [lost]' out
 
+# README.md quotes eight lines of this table.
+"$PROGRAM" "$@" --text --zero sending-bank:5 | sed 's/^/    /' > out
+[ "$(grep -cxFf out "$example/../../README.md")" = 8 ]
+
 "$PROGRAM" --help > out
 grep -q usage out
