@@ -1,21 +1,22 @@
 # Notes
 
 ## Open questions
-None.
+- Is it right that `--by-time` gives way to rules 1 and 2? Its ticket doesn't name them, but its order alone would break them where a receipt ties with its send from a later lane, and where `at least`, `at most` or `unknown` sorts an event above one that must have come before it. The rules are kept there, so such a row is lower than its time would put it.
 
 ## Rules that must always hold
 1. No message arrives before it leaves.
 2. Each machine's events stay in the order of its own log, and none is dropped or shown twice.
 3. A receipt that could belong to several attempts is marked as ambiguous, and is never pinned on one of them.
 4. A message is called lost only if no receipt could be its own, and its receiver's log is given and isn't incomplete.
-5. Timestamps never decide what caused what: setting any clock differently changes no order, pairing or shading.
+5. Timestamps never decide what caused what: setting any clock differently changes no pairing or shading, and moves no row unless `--by-time` is given.
 6. Selecting an event shades everything that could have influenced it through logged receipts, and nothing that must have come after it.
 7. One event is said to come before another only if that's so however the ambiguous receipts are paired.
 8. No event of a log is silently dropped.
 9. `--out` never overwrites a log.
 10. If the clocks that are used ran steadily and their stamps are exact, every range holds the true value, however the ambiguous receipts are really paired.
-11. Moving all of one machine's stamps by the same amount changes no event's time and no time in transit.
-12. `--zero` changes no order, pairing, verdict or shading.
+11. Moving all of one machine's stamps by the same amount changes no event's time and no time in transit, and moves no row.
+12. `--zero` by itself changes no order, pairing, verdict or shading.
+13. `--by-time` changes no pairing, verdict or range, nor which events a selection shades.
 
 ## Other rules
 - The log format is the one in README.md.
@@ -36,9 +37,11 @@ None.
 - Amber leaves out nothing that logged receipts could have brought, but may cover too much in two ways: it follows both of two crossing retries at once, and it lets a missing attempt bring news of what followed a later one.
 - Logs that no pairing explains, such as a reply received before its request was sent, are refused, with the lines that conflict.
 - A machine can't send a message to itself.
-- An ambiguous receipt has a dashed arrow from each attempt that it could be, with two exceptions. With more than six, only the first and last are drawn. When retries cross, so that the receipt may itself lead to one of its attempts, that attempt may be lower on the page, and then has no arrow to it. The receipt's text and shading still cover them all.
+- An ambiguous receipt has a dashed arrow from each attempt that it could be, with two exceptions. An attempt that's lower on the page has no arrow to it. That happens with `--by-time`, or when retries cross, so that the receipt may itself lead to one of its attempts. And with more than six above it, only the first and last of those are drawn. The receipt's text and shading still cover them all, and an attempt that's left with no arrow gets a gray stub.
 - A bad log or a contradiction is reported ahead of an `--out` that can't be written.
 - A range runs from the least to the greatest value over all timings. A timing has `--zero`'s event at zero, no event earlier than one that must have come before it, and the events of a used clock as far apart as their stamps say.
 - A clock that went back isn't used. If no timing then fits, nor is any other but that of the named event's machine, and the exit code is still 0.
 - Ranges keep all nine places of a stamp's fraction, since rounding would break rules 10 and 11. So a clock that went back by only a nanosecond isn't used, and the summary says so. Gaps and the other findings still count whole microseconds.
 - If `--select` and `--zero` both name no event, `--select` is the one reported.
+- With `--by-time`, each row is the first in README.md's order by time, of the events that have all that must have come before them above. So a row waits for its causes, and they aren't moved up to it.
+- `--by-time` without `--zero` is refused before any log is read.
