@@ -3,6 +3,7 @@ import ./influence { Influence }
 import ./logs { Logs }
 import ./pairing { Pairing }
 import ./pools { Delivery }
+import ./ranges { Range }
 import ./runs { can_be_explained }
 import ./schedule { Schedule }
 import ./trace { Action, Attempt, Trace }
@@ -10,7 +11,7 @@ import ./trace { Action, Attempt, Trace }
 // `order` is the order in which the events are shown.
 pub data Causes { pairing: Pairing, influence: Influence, order: Schedule }
 
-pub data History { logs: Logs, causes: Causes }
+pub data History { logs: Logs, causes: Causes, is_by_time: Bool = false }
 
 // What the claims in rules.stet ask of a history. History.of proves it.
 pub spec fn History.is_of(self, trace: Trace) -> Bool {
@@ -68,6 +69,16 @@ fn Causes.of(trace: Trace, assumed: Delivery) -> Causes {
 
   order = Schedule.of(nodes) catch _ { panic("the same causes have been scheduled once already") }
   Causes { influence: Influence.of(trace, pairing), pairing, order }
+}
+
+// Puts the rows in the order of `times`, which is by event. A tie, or a range with no end, can sort
+// an event above one that must have come before it, and then it waits for that one.
+pub fn History.sorted_by_time(take self, times: [Range]) -> History {
+  order = Schedule.of(@causes.order.nodes, times.map(time => time.rank())) catch _ {
+    panic("the same causes have been scheduled once already")
+  }
+
+  History { logs: @logs, causes: Causes { ..@causes, order }, is_by_time: true }
 }
 
 pub fn History.action(self, event: Size) -> read Action { @logs.events[event].entry.action }

@@ -37,6 +37,18 @@ pub fn Range.lower_high(edit self, high: Nanos) -> Bool {
   true
 }
 
+// Where a range sorts: whether it's unknown, and then twice its middle or its only end. Halving
+// could lose half a nanosecond.
+pub type Rank = (Bool, Nanos)
+
+pub fn Range.rank(self) -> Rank {
+  match (@low, @high) {
+    (some(low), some(high)) => (false, low + high)
+    (some(end), none) | (none, some(end)) => (false, 2 * end)
+    (none, none) => (true, 0)
+  }
+}
+
 // As in "-2.2s to 90ms".
 pub fn Range.as_duration(self) -> Text { @worded(duration) }
 

@@ -28,3 +28,19 @@ test "an end only moves inward" {
   expect not range.raise_low(1) and not range.lower_high(9)
   expect range == Range { low: 2, high: 8 }
 }
+
+test "a range sorts by its exact middle or its only end, and last if it has neither" {
+  rising = [
+    Range { high: -1 },
+    Range { low: -1, high: 0 },
+    Range { low: -9, high: 9 },
+    Range { low: 0, high: 1 },
+    Range { low: 1 },
+    Range {},
+  ]
+
+  for index in 1..rising.size { expect rising[index - 1].rank() < rising[index].rank() }
+
+  tied = each(Range { low: 1, high: 5 }, Range { low: 3 }, Range { high: 3 })
+  expect tied.rank() == Range.exactly(3).rank()
+}

@@ -1,4 +1,5 @@
 // Puts the events in one order, in which each comes after everything that it waits for.
+import ./ranges { Rank }
 
 // An event waits for the one before it on its machine, and a receipt also waits for its `cause`,
 // which is a send. `preferred` is a later send that it should follow too, if that's possible.
@@ -61,7 +62,9 @@ pub fn previous(nodes: [Node], event: Size) -> Size? {
   if event > 0 and nodes[event - 1].machine == nodes[event].machine { event - 1 } else { none }
 }
 
-pub fn Schedule.of(take nodes: List<Node>) -> Schedule {
+// Of the events that wait for nothing more, the one with the lowest rank goes next, or the first of
+// those that tie. With no `ranks`, it's the one that makes the chart easiest to read.
+pub fn Schedule.of(take nodes: List<Node>, ranks: [Rank]? = none) -> Schedule {
   require nodes.map(node => node.machine).is_sorted()
   claim if succeeds { result.nodes == old nodes }
   claim if fails deadlock { deadlock.is_circle_of(old nodes) }
@@ -100,14 +103,17 @@ pub fn Schedule.of(take nodes: List<Node>) -> Schedule {
     }
 
     ready = heads.filter(event => is_ready(nodes, rows, event))
+    chosen: Size? = if ranks is some(by_event) {
+      ready.min_by(event => (by_event[event], event))
+    } else {
+      // If they'd all rather wait, some are in a circle. One of those gives way, so the rest
+      // needn't.
+      is_stalled = ready.all(event => is_waiting(rows, nodes[event].preferred))
+      circle: List<Size> = if is_stalled { find_deadlock(strict, heads).receipts } else { [] }
+      ready.min_by(event => (not circle.has(event), urgency(nodes, rows, event, events.last())))
+    }
 
-    // If they'd all rather wait, some are in a circle. One of those gives way, so the rest needn't.
-    is_stalled = ready.all(event => is_waiting(rows, nodes[event].preferred))
-    circle: List<Size> = if is_stalled { find_deadlock(strict, heads).receipts } else { [] }
-    next = ready.min_by(
-      event => (not circle.has(event), urgency(nodes, rows, event, events.last()))
-    ) else fail find_deadlock(nodes, heads)
-
+    next = chosen else fail find_deadlock(nodes, heads)
     rows[next] = events.size
     events.push(next)
     heads.retain(event => event != next)

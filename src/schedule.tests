@@ -25,3 +25,18 @@ test "a deadlock names the receipts in the circle, and not those that only wait 
 }
 
 test "no events make an empty schedule" { expect Schedule.of([]).events.is_empty() }
+
+fn ranked(nodes: [Node], times: [Int]) -> List<Size> {
+  ranks: List<Rank> = times.map(time => (false, i128(time)))
+  Schedule.of(nodes, ranks).events
+}
+
+test "ranks decide the order, and ties go by machine and then by line" {
+  expect ranked([on(0), on(0), on(0), on(1), on(1)], [2, 2, 3, 1, 2]) == [3, 0, 1, 4, 2]
+}
+
+test "a rank outweighs a preference, but not a cause or a log's order" {
+  expect ranked([on(0), on(0), on(1, 0, preferred: 1)], [0, 2, 1]) == [0, 2, 1]
+  expect ranked([on(0, 1), on(1), on(2)], [0, 2, 1]) == [2, 1, 0]
+  expect ranked([on(0), on(0), on(1)], [2, 0, 3]) == [0, 1, 2]
+}

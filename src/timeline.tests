@@ -1,5 +1,5 @@
 import ./model { Faults }
-import ./timing_model { Spread, TimedRun, random_run }
+import ./timing_model { Spread, TimedRun, random_run, sorted_plainly }
 
 // Tries ten random runs, each with one of its events as zero.
 fn each_run<E>(seed: u32, faults: Faults, check: fn(TimedRun, Size) fails E) {
@@ -33,7 +33,12 @@ test "the clocks that are used, and each event's time, are the model's" (
   })
 }
 
-test "moving one machine's stamps doesn't change the timeline" (
+fn order_by_time(run: TimedRun, zero: Size) -> schedule.Schedule {
+  history = run.history()
+  history.sorted_by_time(Timeline.of(history, zero).times).causes.order
+}
+
+test "moving one machine's stamps doesn't change the timeline, or move a row" (
   seed: u32,
   faults: Faults,
   shift: i32,
@@ -45,6 +50,7 @@ test "moving one machine's stamps doesn't change the timeline" (
     }
 
     expect Timeline.of(moved.history(), zero) == Timeline.of(run.history(), zero)
+    expect order_by_time(moved, zero).events == order_by_time(run, zero).events
   })
 }
 
@@ -88,4 +94,26 @@ test "with steady clocks, every range holds what really happened" (
       expect is_in(time - run.times[send], transit)
     }
   }
+}
+
+test "rows by time are in the model's order" (seed: u32, faults: Faults) {
+  each_run(seed, faults, (run, zero) => {
+    (_, spread) = modeled(run, zero)
+    times = List.filled_by(run.stamps.size, event => spread.range(zero, event))
+    expect order_by_time(run, zero).events == run.after_causes(sorted_plainly(times))
+  })
+}
+
+test "by time, no row is above one that surely happened before it" (seed: u32, faults: Faults) {
+  each_run(seed, faults, (run, zero) => {
+    (times, order) = (Timeline.of(run.history(), zero).times, order_by_time(run, zero))
+    for first, early in times {
+      for second, late in times {
+        is_wholly_before = early.high is some(high) and late.low is some(low) and high < low
+        if is_wholly_before or run.must_precede(first, second) {
+          expect order.rows[first] < order.rows[second]
+        }
+      }
+    }
+  })
 }

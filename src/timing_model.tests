@@ -110,3 +110,33 @@ pub fn TimedRun.spread(self, is_used: [Bool]) -> Spread? {
 
   Spread { most }
 }
+
+// The events in the order of their times alone, whatever caused what.
+pub fn sorted_plainly(times: [Range]) -> List<Size> {
+  events = List.filled_by(times.size, event => Size(event))
+  events
+      .filter_map(event => (try middle(times[event]), event))
+      .sorted_by(pair => pair.0)
+      .map(pair => pair.1)
+    + events.filter(event => middle(times[event]) is none)
+}
+
+// A random run is short enough for this to be exact.
+fn middle(time: Range) -> F64? {
+  ends = [time.low, time.high].filter_map(end => F64(Int(try end)))
+  if ends.is_empty() { none } else { ends.sum() / F64(ends.size) }
+}
+
+// Keeps taking the first of `wanted` that needn't follow any of the rest.
+pub fn TimedRun.after_causes(self, wanted: [Size]) -> List<Size> {
+  var left = copy wanted, shown = List<Size>()
+  while left.find_where(event => not left.any(other => @must_precede(other, event))) is some(at) {
+    shown.push(left.remove(at))
+  }
+
+  shown
+}
+
+pub fn TimedRun.must_precede(self, first: Size, second: Size) -> Bool {
+  first != second and @worlds.all(world => world.leads(first, second))
+}
