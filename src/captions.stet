@@ -91,8 +91,13 @@ table meaning(stroke: Stroke) -> Str {
   :unknown   => "other end unknown"
 }
 
-pub fn legend() -> Block {
-  note = "Ordered by cause, not by clock. Only a chain of lines and arrows puts one event before another."
+const by_cause_note =
+  "Ordered by cause, not by clock. Only a chain of lines and arrows puts one event before another."
+
+const by_time_note = "Sorted by time from T."
+
+pub fn legend(is_by_time: Bool) -> Block {
+  note = if is_by_time { by_time_note } else { by_cause_note }
   var markup: Html = "<text class='quiet' x='{margin}' y='64'>{note}</text>\n"
 
   var x = margin
@@ -115,7 +120,8 @@ pub fn legend() -> Block {
     x += width + 8
   }
 
-  Block { markup, right: margin + text_width(note), bottom: 124 }
+  // The keys need the longer note's width, whichever is shown.
+  Block { markup, right: margin + text_width(by_cause_note), bottom: 124 }
 }
 
 pub fn summary(history: History, timeline: Timeline?, top: Int, right: Int) -> Block {

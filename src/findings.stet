@@ -26,6 +26,11 @@ pub fn of(history: History, timeline: Timeline? = none) -> List<Finding> {
 
   found.append(about_clocks(history))
   if timeline is some(shown) { found.append(about_timeline(history, shown)) }
+  if history.is_by_time {
+    text = "Rows are sorted by time from T, which doesn't show what caused what."
+    found.push(Finding { tone: :plain, text })
+  }
+
   found
 }
 

@@ -190,3 +190,11 @@ test "a timeline's findings are plain, come last, and take the clocks in order" 
 
   expect of(history, timeline) == of(history) + added.map(text => Finding { tone: :plain, text })
 }
+
+test "sorting by time adds one plain finding, at the end" (seed: u64, faults: Faults, pick: u8) {
+  history = (timing_model.random_run(seed, faults, jumps: true) else return).history()
+  timeline = Timeline.of(history, Int(pick) % history.logs.events.size)
+  text = "Rows are sorted by time from T, which doesn't show what caused what."
+  expect of(history.sorted_by_time(timeline.times), timeline)
+    == of(history, timeline) + [Finding { tone: :plain, text }]
+}

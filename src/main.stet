@@ -17,8 +17,9 @@ data Options {
   payment: Text?,    // which payment to chart, if the logs have several
   select: Text?,     // shade all that could have influenced the event on this line of a log
   zero: Text?,       // show each event's time from the event on this line of a log
+  by_time: Bool,     // sort the rows by their time from --zero
   duplicates: Bool,  // allow that the network may deliver one attempt more than once
-}
+} where zero is not none or not by_time, "--by-time needs --zero"
 
 type LogFiles = List<cli.File> where it.size > 0, "needs a log for at least one machine"
 
@@ -98,7 +99,7 @@ fn run(options: Options) {
   logs = read_logs(options)
   selected = find_event(logs, options.select)
   zero = find_event(logs, options.zero)
-  history = History.of(
+  var history = History.of(
     logs,
     if options.duplicates { :repeatable } else { :at_most_once },
   ) catch deadlock {
@@ -106,6 +107,8 @@ fn run(options: Options) {
   }
 
   timeline = zero.map(event => Timeline.of(history, event))
+  if options.by_time and timeline is some(found) { history = history.sorted_by_time(found.times) }
+
   output = if options.text {
     report.text(history, selected, timeline)
   } else {
