@@ -1,3 +1,4 @@
+import ./layout { Point, lanes_top, row_height }
 import ./model { Faults }
 import ./picture { Picture }
 import ./samples { logs_of }
@@ -60,4 +61,42 @@ test "a timeline changes no order, arrow, verdict or shade" (seed: u64, faults: 
 fn verdict_beside(picture: Picture, event: Size) -> Text? {
   texts = picture.texts_beside(event)
   texts[texts.size - 1].cut('[').1?.cut(']').0
+}
+
+test "by time, rows are evenly spaced, and each keeps its text, its mark and its shades" (
+  seed: u64,
+  faults: Faults,
+  pick: u8,
+) {
+  history = (timing_model.random_run(seed, faults, jumps: true) else return).history()
+  timeline = Timeline.of(history, Int(pick) % history.logs.events.size)
+  sorted = history.sorted_by_time(timeline.times)
+  (by_cause, by_time) = (Picture.of(history, none, timeline), Picture.of(sorted, none, timeline))
+  expect by_time.width() == by_cause.width()
+  for row, event in sorted.causes.order.events {
+    (was, now) = (by_cause.points[event], by_time.points[event])
+    expect now == Point { x: was.x, y: lanes_top + (row + 1) * row_height }
+    expect by_time.cells_at(now.y + 4) == by_cause.cells_at(was.y + 4)
+    expect by_time.question_marks().has(now) == by_cause.question_marks().has(was)
+    expect colors(by_time, event) == colors(by_cause, event)
+  }
+}
+
+// Each event's color, on its lane and behind its text, while this one is selected.
+fn colors(picture: Picture, selected: Size) -> List<(Text?, Text?)> {
+  (shade, text_x) = (picture.shade_of(selected), picture.width() - margin - 1)
+  picture.points.map(
+    at => (picture.color_at(shade, at), picture.color_at(shade, Point { x: text_x, y: at.y }))
+  )
+}
+
+test "by time, a receipt above a later retry has no arrow from it, but is still ambiguous" {
+  history = History.of(logs_of(["a: recv m from b", "b: send m to a; send m to a"]), :at_most_once)
+  timeline = Timeline.of(history, 1)
+  picture = Picture.of(history.sorted_by_time(timeline.times), none, timeline)
+  expect picture.arrows.map(
+    arrow => (arrow.kind, picture.event_at(arrow.from), picture.event_at(arrow.to))
+  ) == [("ambiguous", 1, 0), ("unknown", 2, none)]
+  expect picture.question_marks() == [picture.points[0]]
+  expect verdict_beside(picture, 0) == "ambiguous: attempt 1 or 2"
 }

@@ -3,6 +3,7 @@ import ./model { Faults }
 import ./picture { Picture }
 import ./samples { history_of, logs_of, written_and_read }
 import ./schedule { Deadlock }
+import ./timeline { Timeline }
 
 test "a retry that the sender's log lacks still arrives after the attempt before it left" {
   logs = logs_of(["b: recv m from a attempt=2", "a: note; send m to b"])
@@ -52,4 +53,46 @@ test "logs with other clocks give the same picture or refusal" (
       expect picture.color_at(shade, at) == other.color_at(other_shade, at)
     }
   }
+}
+
+// The labels of the rows by time, from the top. `seconds` has each event's stamp.
+fn labels_by_time(texts: [Str], seconds: [Int], zero: Str) -> Text {
+  var logs = logs_of(texts)
+  for index, edit event in logs.events {
+    event.entry.time = time.Timestamp.of(Moment.from_seconds(seconds[index]))
+  }
+
+  history = History.of(logs, :at_most_once)
+  timeline = Timeline.of(history, logs.find(zero) else panic("zero is an event"))
+  sorted = history.sorted_by_time(timeline.times)
+  sorted.causes.order.events.map(event => logs.label(event)).join(" ")
+}
+
+test "by time, a receipt that ties with its send from a later lane stays below it" {
+  expect labels_by_time(["a: recv m from b", "b: send m to a"], [0, 0], "b:1") == "b:1 a:1"
+}
+
+test "by time, two receipts aren't both above the second of two attempts" {
+  texts = ["a: recv m from b; recv m from b", "b: send m to a; send m to a"]
+  expect labels_by_time(texts, [0, 5, 0, 5], "b:1") == "b:1 a:1 b:2 a:2"
+}
+
+test "by time, a receipt waits for a send whose only end is past the receipt's middle" {
+  texts = [
+    "a: send m to b; note; recv ok from b",
+    "b: recv m from a; recv n from c; send ok to a",  // All are at T+0s to T+10s.
+    "c: send n to b",                                 // This is at most T+10s.
+  ]
+
+  expect labels_by_time(texts, [0, 7, 10, 0, 0, 0, 0], "a:1") == "a:1 b:1 a:2 c:1 b:2 b:3 a:3"
+}
+
+test "by time, a receipt waits for a send whose time is unknown" {
+  texts = ["a: send m to b; note", "b: recv m from a; recv n from c", "c: send n to b; note"]
+  expect labels_by_time(texts, [0, 9, 0, 1, 0, 1], "a:1") == "a:1 b:1 a:2 c:1 b:2 c:2"
+}
+
+test "by time, a log whose clock went back keeps its order, though it begins with an unknown" {
+  texts = ["a: send m to b", "b: note; recv m from a"]
+  expect labels_by_time(texts, [0, 5, 1], "a:1") == "a:1 b:1 b:2"
 }
