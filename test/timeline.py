@@ -11,6 +11,7 @@ START = datetime.datetime(2027, 1, 8)
 END = r"T[+-][\d.]+m?s"
 TIME = re.compile(rf"  ((?:at least |at most |{END} to )?{END}|unknown)  ")
 TRANSIT = re.compile(r"\(took (.*)\) sent=(\d+)$")
+SEND = re.compile(r"\[sent at (\w+):(\d+)\]")
 
 
 def simulate(machines, count):
@@ -34,12 +35,23 @@ def simulate(machines, count):
     return logs
 
 
-def holds(text, value):
-    ends = [round(float(number) * (1 if unit == "ms" else 1000))
+def ends_of(text):
+    return [round(float(number) * (1 if unit == "ms" else 1000))
             for number, unit in re.findall(r"(-?[\d.]+)(m?s)", text)]
+
+
+def holds(text, value):
+    ends = ends_of(text)
     low = -math.inf if text.startswith(("at most", "unknown")) else ends[0]
     high = math.inf if text.startswith(("at least", "unknown")) else ends[-1]
     return low <= value <= high
+
+
+def run(machines, *options):
+    command = [os.environ["PROGRAM"], "--text", "--zero", f"{machines[0]}:1", *options]
+    command += [f"{machine}.log" for machine in machines]
+    output = subprocess.run(command, stdout=subprocess.PIPE, text=True, check=True, timeout=60)
+    return output.stdout.split("\n\n")
 
 
 def check(logs, jump, last_finding):
@@ -52,10 +64,7 @@ def check(logs, jump, last_finding):
                 stamp = START + datetime.timedelta(milliseconds=time + lead)
                 file.write(f"{stamp.isoformat(timespec='milliseconds')}Z P1 {line}\n")
 
-    command = [os.environ["PROGRAM"], "--text", "--zero", f"{first}:1"]
-    command += [f"{machine}.log" for machine in logs]
-    output = subprocess.run(command, stdout=subprocess.PIPE, text=True, check=True, timeout=60)
-    _, table, summary = output.stdout.split("\n\n")
+    _, table, summary = run(list(logs))
     assert summary.splitlines()[-1].startswith(f"- The clock of {last} {last_finding}")
 
     rows = table.splitlines()
@@ -68,8 +77,26 @@ def check(logs, jump, last_finding):
             assert holds(transit[1], logs[machine][int(line) - 1][0] - int(transit[2])), row
 
 
+def check_by_time(logs):
+    """Sorts the logs that were last checked. All their ranges have two ends, so only at a tie does
+    a row wait for its cause."""
+    shown = dict.fromkeys(logs, 0)
+    latest = -math.inf
+    for row in run(list(logs), "--by-time")[1].splitlines():
+        machine, line = row.split(" ", 1)[0].split(":")
+        shown[machine] += 1
+        assert int(line) == shown[machine], row
+        if send := SEND.search(row):
+            assert int(send[2]) <= shown[send[1]], row
+        ends = ends_of(TIME.search(row)[1])
+        assert latest <= ends[0] + ends[-1], row
+        latest = ends[0] + ends[-1]
+    assert shown == {machine: len(lines) for machine, lines in logs.items()}
+
+
 three = simulate(["bank", "switch", "payee"], 500_000)
 check(three, 0, "minus that of bank is 14s.")
+check_by_time(three)
 check(three, -60_000, "isn't used, since it went back.")
 check(three, 60_000, "isn't used, since no steady clocks fit the logs.")
 check(simulate([f"host{number}" for number in range(50)], 5_000), 0, "minus that of host0 is ")
