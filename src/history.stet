@@ -74,6 +74,9 @@ fn Causes.of(trace: Trace, assumed: Delivery) -> Causes {
 // Puts the rows in the order of `times`, which is by event. A tie, or a range with no end, can sort
 // an event above one that must have come before it, and then it waits for that one.
 pub fn History.sorted_by_time(take self, times: [Range]) -> History {
+  claim result.logs == old @logs, result.causes.order.nodes == old @causes.order.nodes
+  claim identical(result.causes, Causes { ..old @causes, order: result.causes.order })
+
   order = Schedule.of(@causes.order.nodes, times.map(time => time.rank())) catch _ {
     panic("the same causes have been scheduled once already")
   }

@@ -270,3 +270,19 @@ pub proof fn timelines_only_add(history: History, timeline: Timeline, event: Siz
     wording.line(history, event) == Line { ..timed, time: none, transit: "" }
   }
 }
+
+// Rule 13. Sorting by time moves the rows and nothing else, so the claims above still apply.
+pub proof fn sorting_only_moves_rows(history: History, zero: Size, event: Size, selected: Size) {
+  spec trace = history.logs.trace()
+
+  require history.is_of(trace)
+
+  claim if Timeline.of(history, zero) returns timeline
+      and history.sorted_by_time(timeline.times) returns sorted {
+    sorted.is_of(trace)
+      and Timeline.of(sorted, zero) == timeline
+      and wording.line(sorted, event, timeline) == wording.line(history, event, timeline)
+      and sorted.causes.influence.bearing(event, selected)
+        == history.causes.influence.bearing(event, selected)
+  }
+}

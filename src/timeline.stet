@@ -66,8 +66,8 @@ pub fn Timeline.of(history: History, zero: Size) -> Timeline {
   Timeline.from_gaps(history.logs.trace(), history.causes.pairing, exact_gaps(history), zero)
 }
 
-// Logs that differ only in what each clock was set to have the same timeline. That they have the
-// same causes is history.clocks_change_nothing.
+// Logs that differ only in what each clock was set to have the same timeline, and the same rows by
+// time. That they have the same causes is history.clocks_change_nothing.
 pub proof fn settings_change_nothing(first: History, second: History, shifts: [Nanos], zero: Size) {
   require first.is_of(first.logs.trace()), first.logs.trace() == second.logs.trace()
   require identical(first.causes, second.causes), first.logs.events.size == second.logs.events.size
@@ -78,6 +78,13 @@ pub proof fn settings_change_nothing(first: History, second: History, shifts: [N
 
   claim if Timeline.of(first, zero) returns timeline and Timeline.of(second, zero) returns other {
     timeline == other
+  }
+
+  claim if Timeline.of(first, zero) returns timeline
+      and Timeline.of(second, zero) returns other
+      and first.sorted_by_time(timeline.times) returns sorted
+      and second.sorted_by_time(other.times) returns other_sorted {
+    sorted.causes.order.rows == other_sorted.causes.order.rows
   }
 
   if exact_gaps(first) returns gaps and exact_gaps(second) returns others {
