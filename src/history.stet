@@ -3,7 +3,7 @@ import ./influence { Influence }
 import ./logs { Logs }
 import ./pairing { Pairing }
 import ./pools { Delivery }
-import ./ranges { Range }
+import ./ranges { Range, sorts_before }
 import ./runs { can_be_explained }
 import ./schedule { Schedule }
 import ./trace { Action, Attempt, Trace }
@@ -76,6 +76,17 @@ fn Causes.of(trace: Trace, assumed: Delivery) -> Causes {
 pub fn History.sorted_by_time(take self, times: [Range]) -> History {
   claim result.logs == old @logs, result.causes.order.nodes == old @causes.order.nodes
   claim identical(result.causes, Causes { ..old @causes, order: result.causes.order })
+
+  spec sorted = result.causes.order
+  claim if times.size == sorted.rows.size {
+    every upper, row in sorted.rows {
+      every lower in 0..times.size {
+        if row < sorted.rows[lower] and sorted.was_ready(lower, row) {
+          sorts_before(times, upper, lower)
+        }
+      }
+    }
+  }
 
   order = Schedule.of(@causes.order.nodes, times.map(time => time.rank())) catch _ {
     panic("the same causes have been scheduled once already")

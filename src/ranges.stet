@@ -37,6 +37,24 @@ pub fn Range.lower_high(edit self, high: Nanos) -> Bool {
   true
 }
 
+// The order by time, as README.md gives it. Events are numbered by lane, and then by line.
+pub spec fn sorts_before(times: [Range], event: Int, other: Int) -> Bool {
+  times.get(event) is some(time)
+    and times.get(other) is some(other_time)
+    and match (twice_middle(time), twice_middle(other_time)) {
+      (some(middle), some(other_middle)) =>
+        middle < other_middle or (middle == other_middle and event < other)
+      (some(_), none) => true
+      (none, some(_)) => false
+      (none, none) => event < other
+    }
+}
+
+spec fn twice_middle(range: Range) -> Int? {
+  low = (range.low else range.high) else return none
+  low + (range.high else low)
+}
+
 // Where a range sorts: whether it's unknown, and then twice its middle or its only end. Halving
 // could lose half a nanosecond.
 pub type Rank = (Bool, Nanos)

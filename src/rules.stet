@@ -7,7 +7,7 @@ import ./logs { Logs }
 import ./pairing
 import ./pools { Delivery }
 import ./precedence
-import ./ranges { Nanos }
+import ./ranges { Nanos, Range, sorts_before }
 import ./runs { Run, can_be_explained, is_incomplete, must_precede }
 import ./timeline { Timeline }
 import ./trace { Message, Trace }
@@ -284,5 +284,38 @@ pub proof fn sorting_only_moves_rows(history: History, zero: Size, event: Size, 
       and wording.line(sorted, event, timeline) == wording.line(history, event, timeline)
       and sorted.causes.influence.bearing(event, selected)
         == history.causes.influence.bearing(event, selected)
+  }
+}
+
+// A row is below one that sorts after it only if it has to follow that one, or one between them.
+// With rows_follow_causes, that leaves just one order.
+pub proof fn rows_follow_times(
+  history: History,
+  trace: Trace,
+  times: List<Range>,
+  upper: Size,
+  lower: Size,
+) {
+  require history.is_of(trace),
+    times.size == trace.steps.size,
+    upper < times.size,
+    lower < times.size
+  require sorts_before(times, lower, upper)
+
+  claim if history.sorted_by_time(times) returns sorted
+      and sorted.causes.order.rows[upper] < sorted.causes.order.rows[lower] {
+    any cause, row in sorted.causes.order.rows {
+      sorted.causes.order.rows[upper] <= row
+        and must_precede(trace, history.causes.pairing.delivery, cause, lower)
+    }
+  }
+
+  // It waited for the event before it on its machine, or for a send.
+  if lower > 0 {
+    pairing.precedence_is_exact(history.causes.pairing, trace, lower - 1, lower)
+  }
+
+  if history.causes.order.nodes[lower].cause is some(send) {
+    pairing.precedence_is_exact(history.causes.pairing, trace, send, lower)
   }
 }

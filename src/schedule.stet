@@ -62,11 +62,39 @@ pub fn previous(nodes: [Node], event: Size) -> Size? {
   if event > 0 and nodes[event - 1].machine == nodes[event].machine { event - 1 } else { none }
 }
 
+// Whether all that the event waits for is above this row, so that it could have had the row.
+pub spec fn Schedule.was_ready(self, event: Int, row: Int) -> Bool {
+  0 <= event < @nodes.size
+    and (if event > 0 and @nodes[event - 1].machine == @nodes[event].machine {
+      @rows[event - 1] < row
+    })
+    and (if @nodes[event].cause is some(send) { @rows[send] < row })
+}
+
+// Whether each row went to the lowest rank that was ready for it.
+pub spec fn Schedule.follows(self, ranks: [Rank]) -> Bool {
+  every upper, row in @rows {
+    every lower in 0..@rows.size {
+      if row < @rows[lower] and @was_ready(lower, row) { outranks(ranks, upper, lower) }
+    }
+  }
+}
+
+spec fn outranks(ranks: [Rank], first: Int, second: Int) -> Bool {
+  ranks.get(first) is some(rank)
+    and ranks.get(second) is some(other)
+    and (rank < other or (rank == other and first < second))
+}
+
 // Of the events that wait for nothing more, the one with the lowest rank goes next, or the first of
 // those that tie. With no `ranks`, it's the one that makes the chart easiest to read.
 pub fn Schedule.of(take nodes: List<Node>, ranks: [Rank]? = none) -> Schedule {
   require nodes.map(node => node.machine).is_sorted()
   claim if succeeds { result.nodes == old nodes }
+  claim if succeeds and ranks is some(by_event) and by_event.size == result.nodes.size {
+    result.follows(by_event)
+  }
+
   claim if fails deadlock { deadlock.is_circle_of(old nodes) }
 
   var rows: List<Size?> = List.filled(nodes.size, none), events = List<Size>()
@@ -102,6 +130,20 @@ pub fn Schedule.of(take nodes: List<Node>, ranks: [Rank]? = none) -> Schedule {
       head < nodes.size and rows[head] is none and not is_waiting(rows, previous(nodes, head))
     }
 
+    invariant every event in 0..nodes.size {
+      if rows[event] is none and not is_waiting(rows, previous(nodes, event)) { heads.has(event) }
+    }
+
+    invariant if ranks is some(by_event) and by_event.size == nodes.size {
+      every upper, place in rows {
+        every lower in 0..nodes.size {
+          if place is some(row) and was_passed_over(nodes, rows, lower, row) {
+            outranks(by_event, upper, lower)
+          }
+        }
+      }
+    }
+
     ready = heads.filter(event => is_ready(nodes, rows, event))
     chosen: Size? = if ranks is some(by_event) {
       ready.min_by(event => (by_event[event], event))
@@ -125,6 +167,16 @@ pub fn Schedule.of(take nodes: List<Node>, ranks: [Rank]? = none) -> Schedule {
 
 spec fn is_above(rows: [Size?], event: Int, row: Int) -> Bool {
   0 <= event < rows.size and rows[event] is some(its_row) and its_row < row
+}
+
+// Whether the event could have had this row, but didn't get it.
+spec fn was_passed_over(nodes: [Node], rows: [Size?], event: Int, row: Int) -> Bool {
+  0 <= event < nodes.size
+    and not is_above(rows, event, row + 1)
+    and (if event > 0 and nodes[event - 1].machine == nodes[event].machine {
+      is_above(rows, event - 1, row)
+    })
+    and (if nodes[event].cause is some(send) { is_above(rows, send, row) })
 }
 
 fn is_ready(nodes: [Node], rows: [Size?], event: Size) -> Bool {
