@@ -20,6 +20,7 @@ Open the SVG in a browser, and click an event or Tab to it. Blue shades what mus
 | `-p`, `--payment ID` | The payment to chart. Needed if the logs have several. |
 | `-s`, `--select MACHINE:LINE` | Start with the event on that line of that machine's log selected. |
 | `--zero MACHINE:LINE` | Put every event on one timeline, with the event on that line at zero. |
+| `--by-time` | Sort the rows by their time on that timeline. Needs `--zero`. |
 | `--duplicates` | Allow that the network delivered one attempt more than once. |
 
 It exits with 1 if the logs contradict each other, with 2 for a bad option or log, and with 3 if it can't write the output. An `--out` that is one of the logs counts as a bad option.
@@ -50,6 +51,15 @@ A *timing* gives each event a true time, with the named event at zero. No event 
 - `took` is a receipt's time less its send's. For an ambiguous receipt, the low end is from the last attempt that it could be, but not below zero, and the high end is from the first. It's left out if the send may not be logged, or if it's only `at least 0s`.
 - If the named event's clock is used, each other used clock is compared with it. Time zones don't count as a difference.
 
+### Sorting by time
+
+Add `--by-time` to sort the rows of the table or the SVG by their time from T, earliest first. Each row keeps its text and its mark, and the rows stay evenly spaced.
+
+- `A to B` sorts by its exact middle, `at least A` as A, and `at most B` as B. Rows that are `unknown` go last.
+- Ties, and the `unknown` rows among themselves, go in the order of the lanes, and then by line.
+- But no row goes above one that must have come before it, such as its send or an earlier line of its log. Where a tie or a range with a missing end would put it there, it waits for that row, even an `unknown` one.
+- An ambiguous receipt can be above a later retry that it could be. It then has no arrow from that retry, but keeps its words and its question mark.
+
 ## Logs
 
 Give one file for each machine, converted to the format below, since no other is read. The machine is named after the file (`switch` for `logs/switch.log`), unless the log begins with `machine NAME`. Each line is one event, in the order that the machine did them:
@@ -77,6 +87,7 @@ A machine's log is *incomplete* if the summary says that an attempt, of any of t
 - Amber can cover too much. When two machines' retries cross, it follows both at once, and so can reach a third machine's message that arrived after the selected event. And a missing attempt 2 is taken to bring news even of what followed attempt 3.
 - `--zero` takes stamps as exact, to the nanosecond. Coarse stamps, drift or an unnoticed jump can make a range wrong. So can a doubled delivery or a missing line that the logs don't show.
 - A range never shows that one event caused another, even if it puts one wholly before the other. Nor does it rule out any attempt of an ambiguous receipt.
+- With `--by-time`, rows whose ranges overlap may have happened in the other order. In the example above, the credit sorts above the timeout, but may have come after it.
 
 ## What's proved, and what's tested
 
@@ -93,19 +104,22 @@ Proved, for any logs that the reader accepts:
 - An event counts as having come before the selected one exactly when it does so in every explanation.
 - Whatever influences the selected event in any explanation is chosen for shading. Nothing is chosen that must come after it, or from which no chain of possible messages leads to it.
 - Logs are refused as contradictory exactly when they have no explanation, even with repeats. Where the search for an order gives up, the receipts that it blames wait for each other in a circle.
-- Changing the timestamps in the parsed logs changes no order, pairing or influence, nor whether the logs are refused and for which lines.
+- Changing the timestamps in the parsed logs changes no pairing or influence, nor whether the logs are refused and for which lines. Without `--by-time`, it moves no row.
 - In any explanation, if the clocks that are used ran steadily and their stamps are exact, each event's time, each time in transit and each difference between clocks is within its range.
-- Moving all of a machine's stamps by the same amount changes no event's time, no time in transit and no choice of clocks.
+- Moving all of a machine's stamps by the same amount changes no event's time, no time in transit and no choice of clocks, and moves no row even with `--by-time`.
 - `--zero` adds a time and a time in transit to an event's line, and changes none of its other words.
+- `--by-time` changes no pairing, range or line's words, nor which events are chosen for shading. All that's said above of the order and the arrows holds with it too.
+- With `--by-time`, a row is below one that sorts after it only if it must have come after that row, or after one between them.
 
 The proofs start at the parsed events. Apart from the direction of arrows, they stop at each event's row, words, arrows, shade and ranges, before those become SVG or a table. They're about runs that finish, so they don't rule out a crash or a hang. An explanation never adds a receipt, nor limits how many sends are missing once one is, so the limits above apply to what's proved too.
 
 Only tested:
 - That the program is no vaguer than it has to be. The proofs would allow it to call a sure receipt ambiguous, to say "maybe lost" where it could tell, to count an impossible pairing as possible, or to allow repeats when it needn't. On random small logs, all of these equal the answers of a model that tries every pairing.
 - That amber is just what a chain of possible messages reaches. That can be too much: with three or more machines, a chain through several ambiguous receipts may need pairings that exclude each other.
-- That an attempt is below a receipt that it could be, and so has no arrow to it, only where retries cross.
+- That without `--by-time`, an attempt is below a receipt that it could be, and so has no arrow to it, only where retries cross.
 - Which clocks `--zero` uses, which receipts get a time in transit, and that no range is wider than it has to be. The proofs would allow every range to be `unknown`. On random small logs, all of these equal the answers of a model that compares every two events.
-- Turning a stamp into nanoseconds and a range into words, and that `--zero` moves no row, arrow or shade and makes no columns overlap. A script checks a table of 500,000 events against their true times.
+- Turning a stamp into nanoseconds and a range into words, and that `--zero` by itself moves no row, arrow or shade and makes no columns overlap. A script checks a table of 500,000 events against their true times.
+- That `--by-time` sorts by the times that are shown, and puts no row above one whose range is wholly earlier. On random small logs, the order equals a model's, and the SVG keeps each row's text, mark and shades. A script checks the order of 500,000 rows.
 - The finished SVG and table. Tests read them back for random small logs, and check each arrow, stub, question mark, verdict and mark, and the shade's color on the lanes and behind the text. A script checks rows and arrows at up to 10,000 events, and another clicks in Chromium.
 - The summary below the chart, the attempts' numbers in each line, and the wording of a contradiction.
 - Turning lines into events and their labels, with none dropped for any mix of LF and CR.
