@@ -91,36 +91,53 @@ A machine's log is *incomplete* if the summary says that an attempt, of any of t
 
 ## What's proved, and what's tested
 
-An *explanation* of the logs gives each event a true time, in its log's order, and each receipt an earlier send that matches it, or one that the logs show to be missing. A missing send follows its message's logged attempts with lower numbers, or attempt 1 if its own number isn't known. An explanation uses no send twice, unless the output says that it allows repeats. src/runs.stet defines this, and src/rules.stet has the main claims.
+An *explanation* is one way that the logged events could really have happened:
+- Each machine's events happen in the order of its log.
+- Each receipt comes from an earlier send that matches it, or from one that the logs show to be missing. A missing send follows its message's logged attempts with lower numbers, or attempt 1 if its own number isn't known.
+- No attempt arrives twice, unless the program is allowing for doubled deliveries.
 
-Proved, for any logs that the reader accepts:
-- The order has every event exactly once, keeps each machine's own order, and puts each event below all that come before it in every explanation.
-- Every arrow and stub is drawn from a higher point to a lower one.
-- Every receipt is given an arrow or a stub. It gets an arrow from each attempt above it that it could be, or from the first and last if there are more than six.
-- If two explanations give a receipt different sends, it's described as ambiguous and its arrows are dashed. A solid arrow, or the words "sent at", name the send that it has in every explanation.
-- A send that arrives in any explanation isn't called lost, in its line or by a stub. One whose line says nothing of its fate arrives in all of them.
-- A send to a machine with no log isn't called lost either, and no other send says "receiver has no log".
-- Nor is a send to a machine whose log lacks an attempt that the logs show it made, and no other send says "no receipt logged". That the summary reports missing attempts for just those machines is only tested.
-- An event counts as having come before the selected one exactly when it does so in every explanation.
-- Whatever influences the selected event in any explanation is chosen for shading. Nothing is chosen that must come after it, or from which no chain of possible messages leads to it.
-- Logs are refused as contradictory exactly when they have no explanation, even with repeats. Where the search for an order gives up, the receipts that it blames wait for each other in a circle.
-- Changing the timestamps in the parsed logs changes no pairing or influence, nor whether the logs are refused and for which lines. Without `--by-time`, it moves no row.
-- In any explanation, if the clocks that are used ran steadily and their stamps are exact, each event's time, each time in transit and each difference between clocks is within its range.
+So the proofs trust the logs. If a log dropped a receipt, or a send was dropped or doubled and the logs don't show it, what really happened may not be among the explanations, and "lost", "sent at", a shade or a range can be wrong. The limits above all still apply. src/runs.stet defines an explanation, and src/rules.stet has the main claims.
+
+### Proved
+
+These hold for any logs that the program can read. They cover the work between reading the logs and writing the SVG or table, and don't rule out a crash or a hang.
+
+Rows and arrows:
+- Every event has exactly one row, and each machine's rows keep the order of its log.
+- An event is below all that *must* have come before it, which means that they do so in every explanation.
+- Every arrow points down the page. So does every *stub*, the half arrow of a message whose other end isn't drawn.
+- Every receipt gets an arrow or a stub. It gets an arrow from each attempt above it that it could be, or from the first and last if there are more than six.
+
+Messages:
+- If two explanations give a receipt different sends, it's called ambiguous and its arrows are dashed. A solid arrow, or the words "sent at", name the send that it has in every explanation.
+- A send isn't called lost if it arrives in even one explanation, if its receiver has no log, or if the logs show that an attempt is missing from its receiver's log.
+- A send says "receiver has no log" only if that's so, and "no receipt logged" only if an attempt is missing from its receiver's log.
+- A send whose row says nothing of its fate arrives in every explanation.
+- Logs are refused as contradictory exactly when they have no explanation, even with doubled deliveries.
+
+Shading:
+- Apart from the selected event itself, blue is exactly what must have come before it.
+- Whatever influences the selected event in even one explanation is blue or amber. Only logged receipts carry influence between machines.
+- Nothing is shaded that must have come after the selected event, or that has no chain of possible messages to it. A send that isn't logged counts as bringing news from any machine.
+
+Clocks:
+- No change to the stamps changes a pairing or a shade, or which lines are refused as contradictory. Without `--by-time`, none moves a row.
+- If the clocks that are used ran steadily, with exact stamps and no leap second, each event's time, each time in transit and each difference between clocks is within its range, in every explanation.
 - Moving all of a machine's stamps by the same amount changes no event's time, no time in transit and no choice of clocks, and moves no row even with `--by-time`.
-- `--zero` adds a time and a time in transit to an event's line, and changes none of its other words.
-- `--by-time` changes no pairing, range or line's words, nor which events are chosen for shading. All that's said above of the order and the arrows holds with it too.
-- With `--by-time`, a row is below one that sorts after it only if it must have come after that row, or after one between them.
+- `--zero` adds a time and a time in transit to a row, and changes none of its other words.
+- `--by-time` changes no pairing, range or row's words, nor which events are shaded. The rules on rows and arrows hold with it too.
+- With `--by-time`, a row leaves the order by time only to wait. If it's below a row that sorts later, it must have come after that row, or after one between them.
 
-The proofs start at the parsed events. Apart from the direction of arrows, they stop at each event's row, words, arrows, shade and ranges, before those become SVG or a table. They're about runs that finish, so they don't rule out a crash or a hang. An explanation never adds a receipt, nor limits how many sends are missing once one is, so the limits above apply to what's proved too.
+### Only tested
 
-Only tested:
-- That the program is no vaguer than it has to be. The proofs would allow it to call a sure receipt ambiguous, to say "maybe lost" where it could tell, to count an impossible pairing as possible, or to allow repeats when it needn't. On random small logs, all of these equal the answers of a model that tries every pairing.
+- Reading the logs: turning lines into events and their labels, with none dropped for any mix of LF and CR, and turning stamps into times.
+- That the program is no vaguer than it has to be. The proofs would allow it to call a sure receipt ambiguous, to say "maybe lost" of a send that's surely lost or surely arrived, to count an impossible pairing as possible, or to allow for doubled deliveries when it needn't. On random small logs, its answers equal those of a model that tries every pairing.
 - That amber is just what a chain of possible messages reaches. That can be too much: with three or more machines, a chain through several ambiguous receipts may need pairings that exclude each other.
-- That without `--by-time`, an attempt is below a receipt that it could be, and so has no arrow to it, only where retries cross.
-- Which clocks `--zero` uses, which receipts get a time in transit, and that no range is wider than it has to be. The proofs would allow every range to be `unknown`. On random small logs, all of these equal the answers of a model that compares every two events.
-- Turning a stamp into nanoseconds and a range into words, and that `--zero` by itself moves no row, arrow or shade and makes no columns overlap. A script checks a table of 500,000 events against their true times.
+- That without `--by-time`, only crossing retries can put an attempt below a receipt that it could be, and so cost it its arrow.
+- Which clocks `--zero` uses, which receipts get a time in transit, and that no range is wider than it has to be. The proofs would allow every range to be `unknown`. On random small logs, its answers equal those of a model that compares every two events.
+- Putting a range into words, and that `--zero` by itself moves no row, arrow or shade and makes no columns overlap. A script checks a table of 500,000 events against their true times.
 - That `--by-time` sorts by the times that are shown, and puts no row above one whose range is wholly earlier. On random small logs, the order equals a model's, and the SVG keeps each row's text, mark and shades. A script checks the order of 500,000 rows.
-- The finished SVG and table. Tests read them back for random small logs, and check each arrow, stub, question mark, verdict and mark, and the shade's color on the lanes and behind the text. A script checks rows and arrows at up to 10,000 events, and another clicks in Chromium.
-- The summary below the chart, the attempts' numbers in each line, and the wording of a contradiction.
-- Turning lines into events and their labels, with none dropped for any mix of LF and CR.
-- The options, the exit codes, and that `--out` never overwrites a log. It's proved that nothing is saved until the check for that has passed, but the check itself is only tested.
+- The finished SVG and table, apart from the direction of arrows. Tests read them back for random small logs, and check each arrow, stub, question mark, verdict and mark, and the shade's color on the lanes and behind the text. A script checks rows and arrows at up to 10,000 events, and another clicks in Chromium.
+- The summary, including that it names just the logs that lack an attempt, and says when doubled deliveries are allowed for.
+- The attempts' numbers in each row, as in "ambiguous: attempt 1 or 2", and the message that names a contradiction's lines.
+- The options, the exit codes, and that `--out` never overwrites one of the logs being read. It's proved that nothing is saved until the check for that has passed, but the check itself is only tested. Any other file is replaced without warning, even a log.
