@@ -915,6 +915,24 @@ test "an --out that's a link to a log is refused" with scenarios {
   })
 }
 
+test "-o *.log keeps the first log" with scenarios {
+  with_logs(() => {
+    log = "# exported for the incident\n\n2027-01-08T09:00:00Z P send pay to switch\n"
+    write_file("bank.log", log)
+    write_file("switch.log", "2027-01-08T09:00:01Z P recv pay from bank\n")
+    expect run_command("-o bank.log switch.log")
+      == refusal("--out would overwrite the log bank.log")
+    expect read_file("bank.log") == log
+    expect run_command("bank.log switch.log --text").stdout == """
+      Payment P
+
+      bank:3    09:00:00Z    send pay to switch
+      switch:1  09:00:01Z    receive pay from bank [sent at bank:3]
+
+      """
+  })
+}
+
 test "the chart opens with a shade only if an event is selected" with scenarios {
   with_logs(() => {
     unshaded = `<g class="initial"></g>`
