@@ -1,7 +1,7 @@
 // These tests run the real main on a simulated machine.
 import file_details
 import server/scenarios {
-  CommandResult, main_host, read_file, run_command, start_command, write_file,
+  CommandResult, main_host, read_file, read_file_bytes, run_command, start_command, write_file,
 }
 
 const bank = """
@@ -930,6 +930,66 @@ test "-o *.log keeps the first log" with scenarios {
       switch:1  09:00:01Z    receive pay from bank [sent at bank:3]
 
       """
+  })
+}
+
+// Lines that can come before a log's first word. A ~ stands for a byte that isn't UTF-8.
+table Preamble | content: Str {
+  empty        | "\n"
+  blank        | " \t\u{c}\r\n"
+  comment      | "#machine a\n"
+  indented     | "\t# caf~\r\n"
+}
+
+table Opening | content: Str                         | is_log: Bool {
+  event       | "2027-01-08T09:00:00Z P note"        | true
+  indented    | " \t2027-01-08t10:00:00.5+01:00\tP"  | true
+  leap_second | "2016-12-31T23:59:60Z\r\n"           | true
+  damaged     | "2027-01-08T09:00:00Z ~\rsent"       | true
+  named       | "machine payee"                      | true
+  nameless    | "machine"                            | true
+  nothing     | ""                                   | false
+  chart       | "<svg>\n2027-01-08T09:00:00Z P note" | false
+  report      | "Payment machine"                    | false
+  longer_word | "machines"                           | false
+  date        | "2027-01-08 09:00:00Z P note"        | false
+  no_such_day | "2027-02-30T09:00:00Z P note"        | false
+  spreadsheet | "2027-01-08T09:00:00Z,P,note"        | false
+  binary      | "~ machine"                          | false
+}
+
+test "--out replaces a file unless it begins like a log" (
+  has_mark: Bool,
+  preamble: List<Preamble>,
+  opening: Opening,
+  is_linked: Bool,
+) with scenarios {
+  mark = if has_mark { "\u{feff}" } else { "" }
+  text = "{mark}{preamble.map(line => line.content).join("")}{opening.content}"
+  content: List<u8> = text.bytes.map(byte => if byte == '~' { 0xe9 } else { byte })
+  with_logs(() => {
+    write_file("old", content)
+    file_details.make_symlink("old", "link")
+    out = if is_linked { "link" } else { "old" }
+    outcome = run_command("bank.log --text -o {out}")
+    if opening.is_log {
+      expect outcome == refusal("--out would overwrite the log {out}")
+      expect run_command("missing.log -o {out}") == outcome
+      expect read_file_bytes("old") == content
+    } else {
+      expect outcome == CommandResult {}
+      expect read_file("old") == run_command("bank.log --text").stdout
+    }
+  })
+}
+
+test "an --out that can't be read is kept, since it may be a log" with scenarios {
+  with_logs(() => {
+    file_details.chmod("switch.log", 0o200)
+    expect_failed_write(run_command("bank.log -o switch.log"))
+    expect run_command("x.log -o switch.log") == refusal(`"x.log": no such file or folder`)
+    file_details.chmod("switch.log", 0o600)
+    expect read_file("switch.log") == switch
   })
 }
 
