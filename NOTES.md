@@ -12,7 +12,7 @@
 6. Selecting an event shades everything that could have influenced it through logged receipts, and nothing that must have come after it.
 7. One event is said to come before another only if that's so however the ambiguous receipts are paired.
 8. No event of a log is silently dropped.
-9. `--out` never overwrites a log.
+9. `--out` never overwrites a log that's given, or a file that begins like one.
 10. If the clocks that are used ran steadily and their stamps are exact, every range holds the true value, however the ambiguous receipts are really paired.
 11. Moving all of one machine's stamps by the same amount changes no event's time and no time in transit, and moves no row.
 12. `--zero` by itself changes no order, pairing, verdict or shading.
@@ -38,7 +38,8 @@
 - Logs that no pairing explains, such as a reply received before its request was sent, are refused, with the lines that conflict.
 - A machine can't send a message to itself.
 - An ambiguous receipt has a dashed arrow from each attempt that it could be, with two exceptions. An attempt that's lower on the page has no arrow to it. That happens with `--by-time`, or when retries cross, so that the receipt may itself lead to one of its attempts. And with more than six above it, only the first and last of those are drawn. The receipt's text and shading still cover them all, and an attempt that's left with no arrow gets a gray stub.
-- A bad log or a contradiction is reported ahead of an `--out` that can't be written.
+- An `--out` that is a log, or begins like one, is refused before any log is read. If it isn't one that's given, the message names it as `--out` does, even if that's a link.
+- A bad log or a contradiction is reported ahead of an `--out` that can't be read or written.
 - A range runs from the least to the greatest value over all timings. A timing has `--zero`'s event at zero, no event earlier than one that must have come before it, and the events of a used clock as far apart as their stamps say.
 - A clock that went back isn't used. If no timing then fits, nor is any other but that of the named event's machine, and the exit code is still 0.
 - Ranges keep all nine places of a stamp's fraction, since rounding would break rules 10 and 11. So a clock that went back by only a nanosecond isn't used, and the summary says so. Gaps and the other findings still count whole microseconds.

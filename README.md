@@ -23,7 +23,9 @@ Open the SVG in a browser, and click an event or Tab to it. Blue shades what mus
 | `--by-time` | Sort the rows by their time on that timeline. Needs `--zero`. |
 | `--duplicates` | Allow that the network delivered one attempt more than once. |
 
-It exits with 1 if the logs contradict each other, with 2 for a bad option or log, and with 3 if it can't write the output. An `--out` that is one of the logs counts as a bad option.
+It exits with 1 if the logs contradict each other, with 2 for a bad option or log, and with 3 if it can't write the output.
+
+So that `-o *.log` can't destroy a log, it's a bad option if `--out` is, or links to, one of the logs or any regular file that *begins like a log*: past any byte order mark, blank lines and comments, its first word is `machine` or a valid time. A regular file that can't be read is kept too, with exit code 3.
 
 ## One timeline
 
@@ -88,6 +90,7 @@ A machine's log is *incomplete* if the summary says that an attempt, of any of t
 - `--zero` takes stamps as exact, to the nanosecond. Coarse stamps, drift or an unnoticed jump can make a range wrong. So can a doubled delivery or a missing line that the logs don't show.
 - A range never shows that one event caused another, even if it puts one wholly before the other. Nor does it rule out any attempt of an ambiguous receipt.
 - With `--by-time`, rows whose ranges overlap may have happened in the other order. In the example above, the credit sorts above the timeout, but may have come after it.
+- `--out` knows a log that isn't given only by its first word. It replaces one that's empty, has only comments, has lost the start of its first line, or is still in another format or in UTF-16. Nor can it stop the shell's `> bank.log`.
 
 ## What's proved, and what's tested
 
@@ -140,4 +143,4 @@ Clocks:
 - The finished SVG and table, apart from the direction of arrows. Tests read them back for random small logs, and check each arrow, stub, question mark, verdict and mark, and the shade's color on the lanes and behind the text. A script checks rows and arrows at up to 10,000 events, and another clicks in Chromium.
 - The summary, including that it names just the logs that lack an attempt, and says when doubled deliveries are allowed for.
 - The attempts' numbers in each row, as in "ambiguous: attempt 1 or 2", and the message that names a contradiction's lines.
-- The options, the exit codes, and that `--out` never overwrites one of the logs being read. It's proved that nothing is saved until the check for that has passed, but the check itself is only tested. Any other file is replaced without warning, even a log.
+- The options, the exit codes, and that `--out` never overwrites a log that's given, or a file that begins like one. It's proved that nothing is saved until the check for that has passed, but the check itself is only tested.

@@ -85,9 +85,7 @@ fn Reader.parse(edit self, bytes: [u8], edit payment: Payment) {
   // Events that follow a bare carriage return would otherwise pass for a remark or a comment.
   if words.rest.has('\r') { fail Mistake.carriage_return }
 
-  stamp = words.next() else return
-  if stamp.starts_with("#") { return }
-
+  stamp = words.opening() else return
   had_begun = replace(edit @has_begun, true)
   if stamp == "machine" {
     name = words.next() else fail Mistake.bad_name
@@ -108,6 +106,15 @@ fn Reader.parse(edit self, bytes: [u8], edit payment: Payment) {
   }
 
   @log.entries.push(Entry { line: @line, time, stamp, action, remark: words.rest })
+}
+
+// Whether a file that begins with this line begins like a log, even a damaged one. Returns none for
+// a blank line or a comment, which leaves that to the next line.
+pub fn begins_log(line: [u8]) -> Bool? {
+  text = line.utf8_lossy()
+  var words = Words { rest: text.trim() }
+  word = try words.opening()
+  word == "machine" or time.parse(word) is not none
 }
 
 // A send that gives no number is the attempt after the last one.
@@ -176,6 +183,12 @@ fn Words.next(edit self) -> Str? {
   word = scanner.eat_until_one_of(blanks)
   @rest = @rest[word.size..].trim_start()
   if word.is_empty() { none } else { word }
+}
+
+// Takes the line's first word. A blank line or a comment has none.
+fn Words.opening(edit self) -> Str? {
+  word = try @next()
+  if word.starts_with("#") { none } else { word }
 }
 
 spec fn events_of(logs: [Log]) -> [Event] {

@@ -69,7 +69,7 @@ fn find_event(logs: Logs, label: Text?) -> Size? {
   logs.find(wanted) else fail Failure.bad_input("payment {logs.payment} has no event at {wanted}")
 }
 
-// Fails with an io.Error if it can't tell whether --out is one of the logs.
+// Fails with an io.Error if it can't tell whether --out is a log.
 fn check_output(options: Options) {
   out = options.out else return
   for file in options.logs {
@@ -77,6 +77,21 @@ fn check_output(options: Options) {
       fail Failure.bad_input("--out would overwrite the log {file.text()}")
     }
   }
+
+  if begins_like_log(out.path()) {
+    fail Failure.bad_input("--out would overwrite the log {out.text()}")
+  }
+}
+
+// Only a regular file is read, since reading a pipe or a device could wait, or use up its data.
+fn begins_like_log(path: Path) -> Bool {
+  if io.stat(path)?.kind != :file { return false }
+  var reader = io.reader(path)
+  while reader.read_line() is some(line) {
+    if logs.begins_log(line) is some(answer) { return answer }
+  }
+
+  false
 }
 
 fn write_output(options: Options, output: Str) {
@@ -91,7 +106,7 @@ fn run(options: Options) {
   claim before report.text(shown, _, _) { shown.is_of(shown.logs.trace()) }
   claim before Timeline.of(timed, _) { timed.is_of(timed.logs.trace()) }
 
-  // Nothing is written until --out is known to be none of the logs.
+  // Nothing is written until --out is known not to be a log.
   claim before io.save_or_print(_, _) { check_output(options) returned _ }
 
   // A path that can't be looked up is reported later, when it's read or written.

@@ -16,5 +16,18 @@ grep -qF 'send credit to receiving-bank [lost]' out
 "$PROGRAM" "$@" --text --zero sending-bank:5 | sed 's/^/    /' > out
 [ "$(grep -cxFf out "$example/../../README.md")" = 8 ]
 
+# Looking for a log at --out doesn't get in the way of a device, a descriptor or a pipe.
+"$PROGRAM" "$@" > expected
+"$PROGRAM" "$@" --out /dev/null
+"$PROGRAM" "$@" --out /dev/stdout | cmp - expected
+"$PROGRAM" "$@" --out /dev/stdout > out
+cmp out expected
+"$PROGRAM" "$@" --out /dev/fd/3 3> out
+cmp out expected
+mkfifo pipe
+"$PROGRAM" "$@" --out pipe &
+cmp pipe expected
+wait $!
+
 "$PROGRAM" --help > out
 grep -q usage out
