@@ -572,6 +572,70 @@ test "a duplicate delivery doesn't make the sender's log incomplete" with scenar
   })
 }
 
+test "a send isn't called lost when its sender's log has another name" with scenarios {
+  with_logs(() => {
+    write_file("bank.log.1", "2027-01-08T09:00:00Z P send pay to switch")
+    write_file(
+      "switch.log",
+      """
+        2027-01-08T09:00:01Z P recv pay from bank
+        2027-01-08T09:00:02Z P send pay to payee
+        """,
+    )
+    write_file("payee.log", "2027-01-08T09:00:03Z P note idle")
+    stdout = """
+      Payment P
+
+      bank.log:1  09:00:00Z       send pay to switch [no receipt logged]
+      switch:1    09:00:01Z       receive pay from bank [send isn't logged]
+      switch:2    09:00:02Z  +1s  send pay to payee [lost]
+      payee:1     09:00:03Z       idle
+
+      - pay from bank.log to switch was sent once. The log of switch shows no receipt of attempt 1, but switch:1 receives pay from bank, so check the machines' names.
+      - pay from switch to payee was sent once and never received. Lost: attempt 1.
+      - There's no log for bank, so nothing that it did is known.
+
+      """
+
+    expect run_command("bank.log.1 switch.log payee.log --text") == CommandResult { stdout }
+  })
+}
+
+test "a send isn't called lost when its receipt is in a rotated log" with scenarios {
+  with_logs(() => {
+    write_file(
+      "switch.log",
+      """
+        2027-01-08T09:00:00Z P send credit to payee
+        2027-01-08T09:00:01Z P send credit to payee
+        """,
+    )
+    write_file(
+      "payee.log.1",
+      """
+        2027-01-08T09:00:02Z P recv credit from switch
+        2027-01-08T09:00:03Z P recv credit from switch
+        """,
+    )
+    write_file("payee.log", "2027-01-08T09:00:04Z P note credited")
+    stdout = """
+      Payment P
+
+      switch:1     09:00:00Z       send credit to payee [no receipt logged]
+      switch:2     09:00:01Z  +1s  retry credit to payee, attempt 2 [no receipt logged]
+      payee.log:1  09:00:02Z       receive credit from switch [send isn't logged]
+      payee.log:2  09:00:03Z  +1s  receive credit from switch [send isn't logged]
+      payee:1      09:00:04Z       credited
+
+      - credit from switch to payee was sent twice. The log of payee shows no receipt of attempt 1 and 2, but payee.log:1 receives credit from switch, so check the machines' names.
+      - credit from switch to payee.log was received twice. An attempt is missing from the log of switch.
+
+      """
+
+    expect run_command("switch.log payee.log.1 payee.log --text") == CommandResult { stdout }
+  })
+}
+
 test "--by-time puts the timeout above the credit that followed it" with scenarios {
   with_logs(() => {
     write_file(
