@@ -1,5 +1,6 @@
 import ./model { Faults, World }
 import ./samples { logs_of }
+import ./trace { Message }
 
 fn paired(texts: [Str], assumed: Delivery = :at_most_once) -> Pairing {
   Pairing.of(logs_of(texts).trace(), assumed)
@@ -124,4 +125,37 @@ test "agrees with trying every explanation" (seed: u32, faults: Faults, assumed:
 test "a real run is always explained, with no repeats if it had none" (seed: u64, repeats: Bool) {
   pairing = Pairing.of(model.random_trace(seed, 200, Faults { repeats }), :at_most_once)
   expect repeats or pairing.delivery == :at_most_once
+}
+
+// The trace as it reads once a machine's first `count` lines are rotated into a log of another
+// name, if its sends give their attempts' numbers.
+fn rotated(trace: Trace, machine: Size, count: Size) -> Trace {
+  name = "{trace.machines[machine]}.log"
+  var result = copy trace, moved = 0
+  result.machines.insert(machine, name)
+  for edit step in result.steps {
+    if step.machine == machine and moved < count {
+      moved += 1
+      step.action = match step.action {
+        :send(message, attempt) => :send(Message { ..message, from: name }, attempt)
+        :receive(message, attempt) => :receive(Message { ..message, to: name }, attempt)
+        :note => :note
+      }
+    } else if step.machine >= machine {
+      step.machine += 1
+    }
+  }
+
+  result
+}
+
+test "wherever a log is rotated, nothing that surely arrived is called lost" (seed: u64) {
+  trace = model.random_trace(seed, 16, Faults {})
+  whole = Pairing.of(trace, :at_most_once)
+  for machine in 0..trace.machines.size {
+    for count in 1..=trace.steps.count(step => step.machine == machine) {
+      split = Pairing.of(rotated(trace, machine, count), :at_most_once)
+      for send, fate in whole.fates { expect fate != :delivered or split.fate(send) != :lost }
+    }
+  }
 }

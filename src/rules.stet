@@ -8,7 +8,7 @@ import ./pairing
 import ./pools { Delivery }
 import ./precedence
 import ./ranges { Nanos, Range, sorts_before }
-import ./runs { Run, can_be_explained, is_incomplete, must_precede }
+import ./runs { Run, can_be_explained, has_stray, is_incomplete, must_precede }
 import ./timeline { Timeline }
 import ./trace { Message, Trace }
 import ./wording { Line }
@@ -149,6 +149,18 @@ pub proof fn losses_need_a_whole_log(history: History, trace: Trace, send: Size,
   claim if is_broken {
     not arrows.stubs(history, arrows.all(history)).has((send, :lost))
   }
+}
+
+// Rule 4. A send whose receipt may be logged under other machines' names isn't called lost.
+pub proof fn strays_are_not_lost(history: History, trace: Trace, send: Size, message: Message) {
+  require history.is_of(trace), send < trace.steps.size
+  require trace.steps[send].action.is_send_of(message), has_stray(trace, message)
+
+  claim if wording.line(history, send) returns line and line.verdict is some(verdict) {
+    verdict.tone is not :loss and verdict.text != "lost"
+  }
+
+  claim not arrows.stubs(history, arrows.all(history)).has((send, :lost))
 }
 
 // No loss is hidden either: a send whose line has no remark on its fate arrived in every run.

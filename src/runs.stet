@@ -169,6 +169,21 @@ pub spec fn is_incomplete(trace: Trace, machine: Str) -> Bool {
   }
 }
 
+// Whether the receipt may be the message's own, if a machine goes by two names. It's outside the
+// sender's log, has the message's name but another sender or receiver, and may have no logged send.
+pub spec fn is_stray(trace: Trace, receipt: Int, message: Message) -> Bool {
+  trace.is_receipt(receipt)
+    and trace.steps[receipt].action is :receive(received, _)
+    and received.name == message.name
+    and (received.from != message.from or received.to != message.to)
+    and received.to != message.from
+    and lacks_send(trace, receipt)
+}
+
+pub spec fn has_stray(trace: Trace, message: Message) -> Bool {
+  any receipt in 0..trace.steps.size { is_stray(trace, receipt, message) }
+}
+
 pub spec fn count_sends(trace: Trace, message: Message) -> Int {
   trace.steps.count(step => step.action.is_send_of(message))
 }
