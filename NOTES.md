@@ -7,7 +7,7 @@
 1. No message arrives before it leaves.
 2. Each machine's events stay in the order of its own log, and none is dropped or shown twice.
 3. A receipt that could belong to several attempts is marked as ambiguous, and is never pinned on one of them.
-4. A message is called lost only if no receipt could be its own, and its receiver's log is given and isn't incomplete.
+4. A message is called lost only if no receipt could be its own, it has no stray, and its receiver's log is given and isn't incomplete.
 5. Timestamps never decide what caused what: setting any clock differently changes no pairing or shading, and moves no row unless `--by-time` is given.
 6. Selecting an event shades everything that could have influenced it through logged receipts, and nothing that must have come after it.
 7. One event is said to come before another only if that's so however the ambiguous receipts are paired.
@@ -26,6 +26,7 @@
 - Only the chosen payment's lines count, so no cause is traced through another payment's messages. Every line still has to be well formed.
 - Logs are taken to be complete unless they show otherwise. "Lost" means that no receipt in the receiver's log could be that attempt's, so a log that was cut short makes a late message look lost.
 - A machine that's mentioned but has no log gets a dashed lane, and nothing sent to it is called lost.
+- A stray only changes what would be called lost. A send that's `maybe lost`, or whose receiver's log is absent or incomplete, keeps those words.
 - A retry may overtake the attempt before it.
 - An attempt arrives at most once, unless nothing else explains the logs or `--duplicates` is given. That's then dropped for every message, since a network that doubled one may have doubled others.
 - One send with two unnumbered receipts is a duplicate delivery, with two solid arrows, and doesn't make the sender's log incomplete.

@@ -77,9 +77,13 @@ Give one file for each machine, converted to the format below, since no other is
 
 ## Limits
 
-A machine's log is *incomplete* if the summary says that an attempt, of any of the payment's messages, is missing from it. A send that no receipt could belong to is marked `lost` only if its receiver's log is given and isn't incomplete. Otherwise it's gray, and says `receiver has no log` or `no receipt logged`.
+A machine's log is *incomplete* if the summary says that an attempt, of any of the payment's messages, is missing from it. A send that no receipt could belong to is marked `lost` only if its receiver's log is given and isn't incomplete, and it has no stray. Otherwise it's gray, and says `receiver has no log` or `no receipt logged`.
+
+A send's *stray* is a receipt of the same message name, with another sender or receiver, in any log but the sender's, whose send isn't or may not be logged. It often means that a machine goes by two names, as when `bank.log.1` names its machine `bank.log`. In place of the loss, the summary names the first stray, by lane and then by line.
 
 - A log can lack lines without showing it. If it was cut short, or only dropped a receipt, a message that arrived is called lost.
+- A stray isn't paired with the send, so the order, shades and ranges lack that link until you mend the names. It may also be unrelated, and then a real loss reads `no receipt logged`.
+- A misnamed receipt is no stray if its message's name differs too, or if a logged send explains it. So with `pay` in `bank.log.1` and an unnumbered retry in `bank.log`, the retry gets the receipts, and the first is called lost. Join a rotated log's parts into one file.
 - Only LF or CR LF ends a line. A form feed, a vertical tab, U+0085, U+2028 or U+2029 is ordinary text, so a log that ends its lines with one is read as a single line, and its events can pass for a remark or a comment.
 - Shading follows only logged receipts. A request whose receipt isn't logged may be left unshaded when you select what it caused on another machine.
 - A retry may overtake the attempt before it, so the order of two receipts doesn't say which is which.
@@ -113,8 +117,8 @@ Rows and arrows:
 
 Messages:
 - If two explanations give a receipt different sends, it's called ambiguous and its arrows are dashed. A solid arrow, or the words "sent at", name the send that it has in every explanation.
-- A send isn't called lost if it arrives in even one explanation, if its receiver has no log, or if the logs show that an attempt is missing from its receiver's log.
-- A send says "receiver has no log" only if that's so, and "no receipt logged" only if an attempt is missing from its receiver's log.
+- A send isn't called lost if it arrives in even one explanation, if it has a stray, if its receiver has no log, or if the logs show that an attempt is missing from its receiver's log.
+- A send says "receiver has no log" only if that's so, and "no receipt logged" only if it has a stray or an attempt is missing from its receiver's log.
 - A send whose row says nothing of its fate arrives in every explanation.
 - Logs are refused as contradictory exactly when they have no explanation, even with doubled deliveries.
 
@@ -141,6 +145,6 @@ Clocks:
 - Putting a range into words, and that `--zero` by itself moves no row, arrow or shade and makes no columns overlap. A script checks a table of 500,000 events against their true times.
 - That `--by-time` sorts by the times that are shown, and puts no row above one whose range is wholly earlier. On random small logs, the order equals a model's, and the SVG keeps each row's text, mark and shades. A script checks the order of 500,000 rows.
 - The finished SVG and table, apart from the direction of arrows. Tests read them back for random small logs, and check each arrow, stub, question mark, verdict and mark, and the shade's color on the lanes and behind the text. A script checks rows and arrows at up to 10,000 events, and another clicks in Chromium.
-- The summary, including that it names just the logs that lack an attempt, and says when doubled deliveries are allowed for.
+- The summary, including that it names the first stray and just the logs that lack an attempt, and says when doubled deliveries are allowed for.
 - The attempts' numbers in each row, as in "ambiguous: attempt 1 or 2", and the message that names a contradiction's lines.
 - The options, the exit codes, and that `--out` never overwrites a log that's given, or a file that begins like one. It's proved that nothing is saved until the check for that has passed, but the check itself is only tested.

@@ -32,6 +32,15 @@ test "a send with no receipt in an incomplete log is gray, and has no cross" {
   expect ["lost", "unknown"].map(kind => chart.count("\"arrow {kind}\"")) == [1, 3]
 }
 
+test "a send with a stray is gray, and has no cross" {
+  chart = chart_of(["a.log.1: send m to b", "b: recv m from a"])
+  expect chart.contains("<tspan class='unknown'>[no receipt logged]</tspan>")
+  expect not chart.contains("class='loss'")
+
+  // The legend has one of each too, and the stray's other end is unknown.
+  expect ["lost", "unknown"].map(kind => chart.count("\"arrow {kind}\"")) == [1, 3]
+}
+
 test "nothing in a log can become markup" {
   chart = chart_of(["<a>: send <script> to \"&; note </svg>\u{1}"])
   expect not chart.contains("<script") and not chart.contains("<a>") and not chart.contains("\u{1}")

@@ -42,7 +42,8 @@ fn about_message(history: History, message: Message, exchange: Exchange) -> Find
   lost = sends.filter(send => history.causes.pairing.fate(send) is :lost)
   unconfirmed = sends.filter(send => history.causes.pairing.fate(send) is :unconfirmed)
   uncertain = sends.filter(send => history.causes.pairing.fate(send) is :uncertain)
-  lacks_receipts = not lost.is_empty() or not unconfirmed.is_empty()
+  strayed = sends.filter(send => history.causes.pairing.fate(send) is :strayed(_))
+  lacks_receipts = not lost.is_empty() or not unconfirmed.is_empty() or not strayed.is_empty()
   if highest == 1 and exchange.receipts.size <= 1 and not lacks_receipts and not lacks_sends {
     return none
   }
@@ -65,6 +66,14 @@ fn about_message(history: History, message: Message, exchange: Exchange) -> Find
   if not unconfirmed.is_empty() {
     attempts = wording.attempts(history, unconfirmed, "and")
     text.add(" The log of {message.to} is incomplete, and shows no receipt of {attempts}.")
+  }
+
+  if strayed.first() is some(send) and history.causes.pairing.fate(send) is :strayed(receipt) {
+    attempts = wording.attempts(history, strayed, "and")
+    sender = history.action(receipt).peer() else panic("a stray is a receipt")
+    stray = "{history.logs.label(receipt)} receives {message.name} from {sender}"
+    text.add(" The log of {message.to} shows no receipt of {attempts},")
+    text.add(" but {stray}, so check the machines' names.")
   }
 
   if not uncertain.is_empty() {

@@ -44,6 +44,14 @@ test "attempts with no receipt in an incomplete log are listed as lost ones woul
       + "no receipt of 7 attempts, from 3 to 9. Maybe lost: attempt 1 or 2."
 }
 
+test "a stray takes the place of the lost attempts, and leaves those that may be lost" {
+  sender = "a: send m to b; send m to b; recv ok from b;" + "send m to b;".repeat(7)
+  expect found_in([sender, "b: recv m from a; send ok to a; recv m from A"])[0]
+    == "m from a to b was sent 9 times and received once. The log of b shows no receipt of 7 "
+      + "attempts, from 3 to 9, but b:3 receives m from A, so check the machines' names. "
+      + "Maybe lost: attempt 1 or 2."
+}
+
 test "a message isn't said to be sent once when its numbers show retries" {
   expect found_in(["a: send m to b attempt=3", "b: recv m from a attempt=3"]) == [
     "m from a to b was sent at least 3 times and received once. Some attempts are missing from the log of a.",
@@ -93,10 +101,15 @@ test "lists as lost just what no explanation delivers to a whole log" (seed: u32
     }
 
     for message, (unreceived, maybe_lost) in losses {
-      (lost, unconfirmed): (List<Int>, List<Int>) = if model.is_incomplete(trace, message.to) {
-        ([], unreceived)
+      send = trace.steps.find_where(step => step.action is :send(sent, _) and sent == message)
+      stray = model.first_stray(trace, worlds, send else panic("it was sent"))
+      var lost = List<Int>(), unconfirmed = List<Int>(), strayed = List<Int>()
+      if model.is_incomplete(trace, message.to) {
+        unconfirmed = unreceived
+      } else if stray is not none {
+        strayed = unreceived
       } else {
-        (unreceived, [])
+        lost = unreceived
       }
 
       finding = found.first_where(
@@ -106,6 +119,7 @@ test "lists as lost just what no explanation delivers to a whole log" (seed: u32
       text = finding?.text else ""
       expect listed(text, "Lost: ") == abridged(lost)
       expect listed(text, "The log of {message.to} is incomplete, ") == abridged(unconfirmed)
+      expect listed(text, "The log of {message.to} shows no receipt ") == abridged(strayed)
       expect listed(text, "Maybe lost: ") == abridged(maybe_lost)
       expect (finding?.tone == :loss) == (lost.size > 0)
       expect lost.size > 0 or not text.contains("never received")

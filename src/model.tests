@@ -78,6 +78,20 @@ pub fn is_incomplete(trace: Trace, machine: Str) -> Bool {
   false
 }
 
+// The first receipt outside the send's log that has its message's name with another sender or
+// receiver, and that has no logged send in some world.
+pub fn first_stray(trace: Trace, worlds: [World], send: Int) -> Size? {
+  :send(sent, _) = trace.steps[send].action else return none
+  for receipt, step in trace.steps {
+    :receive(received, _) = step.action else continue
+    if step.machine == trace.steps[send].machine or received.name != sent.name { continue }
+    if (received.from, received.to) == (sent.from, sent.to) { continue }
+    if worlds.any(world => world.sources[receipt] is none) { return receipt }
+  }
+
+  none
+}
+
 // Returns none if an event would cause itself.
 fn world_of(trace: Trace, sources: Map<Int, Int?>) -> World? {
   count = trace.steps.size

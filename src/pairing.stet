@@ -4,16 +4,20 @@ part proofs/causes, proofs/origins
 
 import ./pools { Delivery, Pool, are_right, is_pooled }
 import ./precedence { Precedence, is_one_machine_in_order, leads_to }
-import ./runs { Run, can_be_explained, is_incomplete, must_arrive, must_precede }
+import ./runs {
+  Run, can_be_explained, has_stray, is_first_stray, is_incomplete, must_arrive, must_precede,
+}
 import ./schedule { Deadlock, Node, Schedule, is_timing }
+import ./strays
 import ./trace { Trace }
 
 pub type Fate =
-  | delivered    // in every explanation
-  | uncertain    // in some
-  | lost         // in none
-  | unconfirmed  // in none, but the receiver's log is incomplete
-  | unobserved   // The receiver's log wasn't given.
+  | delivered             // in every explanation
+  | uncertain             // in some
+  | lost                  // in none
+  | unconfirmed           // in none, but the receiver's log is incomplete
+  | strayed(first: Size)  // in none, but it has a stray, so a machine may be misnamed
+  | unobserved            // The receiver's log wasn't given.
 
 // The sends that a receipt could come from are those at `first..end` in its pool. Many retries
 // could each have many receipts, so they aren't copied out.
@@ -94,12 +98,17 @@ fn Pairing.from_pools(trace: Trace, found: [Pool], delivery: Delivery) -> Pairin
   precedence = Precedence.of(Schedule.of(nodes), trace.machines.size)
   var pairing = Pairing { delivery, precedence, pools: found }
   incomplete = pools.incomplete_senders(trace)
+  first_strays = strays.of(trace, pools.open_receipts(found))
   for event, step in trace.steps {
+    invariant if is_sound { pairing.has_observed_losses(trace) }
+
     if step.action is :send(message, _) {
       pairing.fates[event] = if not trace.machines.has(message.to) {
         :unobserved
       } else if incomplete.has(message.to) {
         :unconfirmed
+      } else if first_strays[message] is some(receipt) {
+        :strayed(receipt)
       } else {
         :lost
       }
@@ -114,7 +123,7 @@ fn Pairing.from_pools(trace: Trace, found: [Pool], delivery: Delivery) -> Pairin
     }
 
     invariant if is_sound { pairing.has_real_deliveries(trace) }
-    invariant pairing.has_observed_losses(trace)
+    invariant if is_sound { pairing.has_observed_losses(trace) }
 
     spec before = pairing
     proof if is_sound {
@@ -170,7 +179,7 @@ fn Pairing.pair(edit self, pool_index: Size, pool: Pool) {
   }
 
   claim every send, fate in @fates {
-    if fate is :lost | :unconfirmed | :unobserved { (old @fates).get(send) == fate }
+    if fate is :lost | :unconfirmed | :strayed(_) | :unobserved { (old @fates).get(send) == fate }
   }
 
   // How many of the sends could have left before each receipt. The rest are consequences of it.

@@ -19,6 +19,21 @@ test "a send with no receipt is lost, if we have the receiver's log" {
   expect paired(["a: send m to b"]).fate(0) == :unobserved
 }
 
+test "a stray keeps a send from being lost, but isn't paired with it" {
+  pairing = paired(["a: send m to b", "c: note; recv m from x", "b: recv m from y"])
+  expect pairing.fate(0) == :strayed(2)
+  expect pairing.candidates(2).is_empty() and not pairing.precedence.precedes(0, 2)
+  expect paired(["a: send m to b", "b: recv m from c", "c: send m to b attempt=2"]).fate(0)
+    == :strayed(1)
+}
+
+test "other receipts leave a send lost" {
+  expect paired(["a: send m to b", "b: recv n from x"]).fate(0) == :lost
+  expect paired(["a: send m to b; recv m from x", "b:"]).fate(0) == :lost
+  expect paired(["a: send m to b", "b: recv m from a attempt=2"]).fate(0) == :lost
+  expect paired(["a: send m to b", "b: recv m from c", "c: send m to b"]).fate(0) == :lost
+}
+
 test "one receipt of two attempts is ambiguous, and neither is called lost" {
   pairing = paired([twice, "b: recv m from a"])
   expect pairing.candidates(2) == [0, 1] and pairing.is_ambiguous(2)
@@ -98,6 +113,10 @@ fn expect_same_as_model(trace: Trace, assumed: Delivery) {
       :send(message, _)
         if fate_in(worlds, event) is :lost and model.is_incomplete(trace, message.to) =>
           expect pairing.fate(event) == :unconfirmed
+      :send(_, _)
+        if fate_in(worlds, event) is :lost
+          and model.first_stray(trace, worlds, event) is some(stray) =>
+            expect pairing.fate(event) == :strayed(stray)
       :send(_, _) => expect pairing.fate(event) == fate_in(worlds, event)
       :receive(_, _) => {
         sources = Set.of(worlds.map(world => world.sources[event])).keys()

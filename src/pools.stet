@@ -157,6 +157,27 @@ pub fn of(trace: Trace, delivery: Delivery) -> List<Pool>? {
   pools
 }
 
+// Whether these are just the receipts whose sends may not be logged.
+pub spec fn are_open(receipts: Set<Size>, trace: Trace) -> Bool {
+  every event in 0..trace.steps.size {
+    if trace.is_receipt(event) { receipts.has(event) == lacks_send(trace, event) }
+  }
+}
+
+pub fn open_receipts(pools: [Pool]) -> Set<Size> {
+  claim every receipt: Size {
+    result.has(receipt)
+      == any pool in pools { pool.sharing is :open(_) and pool.receipts.has(receipt) }
+  }
+
+  var receipts = Set<Size>()
+  for pool in pools {
+    if pool.sharing is :open(_) { receipts.extend(pool.receipts) }
+  }
+
+  receipts
+}
+
 // Makes a pool for each attempt that a receipt names, and one for the receipts that name none.
 fn Exchange.pools(self, delivery: Delivery) -> List<Pool>? {
   claim if result is some(found) {

@@ -130,7 +130,7 @@ pub proof fn losses_need_a_log(history: History, trace: Trace, send: Size, messa
 }
 
 // Rule 4. A log that lacks a send may lack a receipt too, so nothing is called lost on its word. No
-// other log is blamed for being incomplete.
+// other log is doubted, unless the send has a stray.
 pub proof fn losses_need_a_whole_log(history: History, trace: Trace, send: Size, message: Message) {
   require history.is_of(trace),
     send < trace.steps.size,
@@ -142,7 +142,7 @@ pub proof fn losses_need_a_whole_log(history: History, trace: Trace, send: Size,
       (verdict.tone is :doubt and verdict.text == "maybe lost")
         or (verdict.tone is :unknown and verdict.text == "no receipt logged")
     } else {
-      verdict.text != "no receipt logged"
+      verdict.text != "no receipt logged" or has_stray(trace, message)
     }
   }
 

@@ -184,6 +184,12 @@ pub spec fn has_stray(trace: Trace, message: Message) -> Bool {
   any receipt in 0..trace.steps.size { is_stray(trace, receipt, message) }
 }
 
+// Events are numbered by lane, and then by line.
+pub spec fn is_first_stray(trace: Trace, receipt: Int, message: Message) -> Bool {
+  is_stray(trace, receipt, message)
+    and every earlier in 0..receipt { not is_stray(trace, earlier, message) }
+}
+
 pub spec fn count_sends(trace: Trace, message: Message) -> Int {
   trace.steps.count(step => step.action.is_send_of(message))
 }

@@ -67,7 +67,7 @@ fn fate(history: History, send: Size) -> Verdict? {
     :delivered => none
     :uncertain => Verdict { tone: :doubt, text: "maybe lost" }
     :lost => Verdict { tone: :loss, text: "lost" }
-    :unconfirmed => Verdict { tone: :unknown, text: "no receipt logged" }
+    :unconfirmed | :strayed(_) => Verdict { tone: :unknown, text: "no receipt logged" }
     :unobserved => Verdict { tone: :unknown, text: "receiver has no log" }
   }
 }

@@ -57,11 +57,13 @@ spec fn Pairing.has_real_deliveries(self, trace: Trace) -> Bool {
 
 spec fn Pairing.has_observed_losses(self, trace: Trace) -> Bool {
   every send, fate in @fates {
-    if fate is :lost | :unconfirmed | :unobserved {
+    if fate is :lost | :unconfirmed | :strayed(_) | :unobserved {
       send < trace.steps.size
         and trace.steps[send].action is :send(message, _)
         and (fate is :unobserved) == not trace.machines.has(message.to)
         and (fate is :unobserved or (fate is :unconfirmed) == is_incomplete(trace, message.to))
+        and (if fate is :strayed(receipt) { is_first_stray(trace, receipt, message) })
+        and (if fate is :lost { not has_stray(trace, message) })
     }
   }
 }
