@@ -1093,6 +1093,44 @@ test "logs that can't be used are refused, with the reason" with scenarios {
   })
 }
 
+test "an attempt's number that follows a remark is refused" with scenarios {
+  with_logs(() => {
+    write_file(
+      "bank.log",
+      """
+        2027-01-08T09:00:00Z P send pay to switch EUR 250 attempt=2
+        2027-01-08T09:00:01Z P send pay to switch EUR 250 attempt=3
+        """,
+    )
+    write_file("switch.log", "2027-01-08T09:00:01Z P recv pay from bank attempt=2")
+    expect run_command("bank.log switch.log --text")
+      == refusal("bank.log:1: put attempt=N straight after the machine's name")
+  })
+}
+
+test "other mentions of an attempt are just remarks" with scenarios {
+  with_logs(() => {
+    write_file("bank.log", "2027-01-08T09:00:00Z P send pay to switch max_attempt=3")
+    write_file(
+      "switch.log",
+      """
+        2027-01-08T09:00:01Z P recv pay from bank attempt=1 header had attempt=1
+        2027-01-08T09:00:02Z P note no attempt=2 yet
+        """,
+    )
+    stdout = """
+      Payment P
+
+      bank:1    09:00:00Z       send pay to switch max_attempt=3
+      switch:1  09:00:01Z       receive pay from bank [sent at bank:1] header had attempt=1
+      switch:2  09:00:02Z  +1s  no attempt=2 yet
+
+      """
+
+    expect run_command("bank.log switch.log --text") == CommandResult { stdout }
+  })
+}
+
 const inner_return = "a carriage return is inside this line, so convert the log's line endings"
 
 test "a log whose lines end in a carriage return alone is refused" with scenarios {
