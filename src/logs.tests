@@ -76,6 +76,48 @@ test "a malformed line is refused" {
   expect read([line]) fails Problem.bad_line(1, mistake)
 }
 
+table RemarkWord | content: Str        | is_number: Bool {
+  amount         | "250"               | false
+  number         | "attempt=7"         | true
+  unfinished     | "attempt="          | true
+  garbled        | "attempt=two,"      | true
+  limit          | "max_attempt=7"     | false
+  plural         | "attempts=7"        | false
+  joined         | "EUR\u{c}attempt=7" | false
+}
+
+test "a number on a send or a receipt is never passed over" (
+  remark: List<(Bool, RemarkWord)>,
+  has_own: Bool,
+  is_wanted: Bool,
+) {
+  for deed in ["send pay to switch", "recv pay from switch", "note"] {
+    var line = "{now} P1 {deed}", is_misplaced = false
+    if has_own { line.add(" attempt=3") }
+    line.add(" EUR")
+    for (is_tab, word) in remark {
+      line.add("{if is_tab { "\t" } else { " " }}{word.content}")
+      if word.is_number and not has_own and deed != "note" { is_misplaced = true }
+
+      wanted = Payment.named(if is_wanted { "P1" } else { "P2" })
+      if is_misplaced {
+        expect read([line], wanted) fails Problem.bad_line(1, _)
+        continue
+      }
+
+      for action in actions(read([line], wanted)) {
+        if action is :send(_, attempt) {
+          expect attempt == if has_own { 3 } else { 1 }
+        }
+
+        if action is :receive(_, attempt) {
+          expect attempt == if has_own { 3 } else { none }
+        }
+      }
+    }
+  }
+}
+
 test "a damaged line is read or refused, and never crashes the reader" (position: u8, byte: u8?) {
   var line = copy "{now} P1 send päy to switch attempt=2 a remark".bytes
   at = Int(position) % line.size
