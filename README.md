@@ -74,6 +74,7 @@ Give one file for each machine, converted to the format below, since no other is
 - Lines end in LF or CR LF. A line with a carriage return inside it is refused, even a comment or another payment's.
 - Sending the same `MESSAGE` to the same machine again is a retry, so give different messages different names.
 - A send with no `attempt=` is numbered after the one before it, from 1. A receipt with `attempt=` is paired with that very send.
+- `attempt=N` goes straight after the machine's name. A `send` or `recv` with no number there is refused if a word of its remark begins with `attempt=`, even if it's another payment's. Spaces and tabs divide words.
 
 ## Limits
 
@@ -84,6 +85,7 @@ A send's *stray* is a receipt of the same message name, with another sender or r
 - A log can lack lines without showing it. If it was cut short, or only dropped a receipt, a message that arrived is called lost.
 - A stray isn't paired with the send, so the order, shades and ranges lack that link until you mend the names. It may also be unrelated, and then a real loss reads `no receipt logged`.
 - A misnamed receipt is no stray if its message's name differs too, or if a logged send explains it. So with `pay` in `bank.log.1` and an unnumbered retry in `bank.log`, the retry gets the receipts, and the first is called lost. Join a rotated log's parts into one file.
+- A number that's written any other way, such as `Attempt=2`, `(attempt=2)` or `EUR,attempt=2`, is just a remark, which can swap the lost attempt and the delivered one. A second `attempt=` on a line is a remark too.
 - Only LF or CR LF ends a line. A form feed, a vertical tab, U+0085, U+2028 or U+2029 is ordinary text, so a log that ends its lines with one is read as a single line, and its events can pass for a remark or a comment.
 - Shading follows only logged receipts. A request whose receipt isn't logged may be left unshaded when you select what it caused on another machine.
 - A retry may overtake the attempt before it, so the order of two receipts doesn't say which is which.

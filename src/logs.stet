@@ -39,6 +39,7 @@ pub table Mistake   | message: Str {
   bad_send          | "expected: send MESSAGE to MACHINE"
   bad_receive       | "expected: recv MESSAGE from MACHINE"
   bad_attempt       | "an attempt's number is a whole number, from 1 up"
+  misplaced_attempt | "put attempt=N straight after the machine's name"
   attempt_not_later | "each attempt needs a higher number than the one before it"
   own_machine       | "a machine can't exchange a message with itself, so log this as a note"
   bad_name          | "expected `machine NAME` at most once, before the first event"
@@ -167,7 +168,15 @@ fn parse_route(edit words: Words, preposition: Str) -> (Text, Text)? {
 }
 
 fn parse_attempt(edit words: Words) -> Attempt? {
-  words.rest = try words.rest.strip_prefix("attempt=")
+  words.rest = words.rest.strip_prefix("attempt=") else {
+    // Ignoring a number in the remark could mistake one attempt for another.
+    if words.rest.contains(" attempt=") or words.rest.contains("\tattempt=") {
+      fail Mistake.misplaced_attempt
+    }
+
+    return none
+  }
+
   digits = words.next() else fail Mistake.bad_attempt
   number = digits.parse_digits(10) else fail Mistake.bad_attempt
   Attempt.of(number) else fail Mistake.bad_attempt

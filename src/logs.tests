@@ -101,7 +101,7 @@ test "a number on a send or a receipt is never passed over" (
 
       wanted = Payment.named(if is_wanted { "P1" } else { "P2" })
       if is_misplaced {
-        expect read([line], wanted) fails Problem.bad_line(1, _)
+        expect read([line], wanted) fails Problem.bad_line(1, :misplaced_attempt)
         continue
       }
 
