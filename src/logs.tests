@@ -57,6 +57,27 @@ test "another payment's lines are skipped, and aren't counted as attempts" {
   expect read([lines[0], lines[1]]) fails Problem.second_payment(2, "P2", "P1")
 }
 
+test "just the leap seconds that the payment's stamps fall in count, once each" {
+  payment = Payment.named("P1")
+  log = read(
+    [
+      "2015-06-30T23:59:59Z P1 note",
+      "2016-12-31T23:59:60.999999999Z P1 note",
+      "2015-06-30T18:59:60-05:00 P1 note",
+      "2015-06-30T23:59:60Z P1 note",
+      "2015-12-31T23:59:60Z P2 note",
+      "2017-01-01T00:00:00Z P1 note",
+    ],
+    payment,
+  )
+
+  logs = combine([log], payment)
+  whole = (550 * 86_400 + 3) * ranges.second
+  expect List.filled_by(5, event => Int(logs.nanos(event) - logs.nanos(0)))
+    == [0, whole - 1, ranges.second, ranges.second, whole]
+  expect logs.time(4) - logs.time(0) == 24h * 550 + 3s
+}
+
 test "a malformed line is refused" {
   (line, mistake): (Text, Mistake) = each(
     ("09:00 P1 note", :bad_time),

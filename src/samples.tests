@@ -38,9 +38,17 @@ pub fn history_of(trace: Trace) -> History? {
 
 // Writes each machine's log, stamps its lines at random, and reads them all back.
 pub fn written_and_read(trace: Trace, clock_seed: u64) -> Logs {
-  var rng = random.new(clock_seed), payment = Payment.unknown
-  var readers = trace.machines.map(machine => logs.Reader.new(machine))
-  for step in trace.steps {
+  var rng = random.new(clock_seed)
+
+  // Half of the stamps are within a few seconds of each other, so that some tie.
+  seconds = trace.steps.map(_ => rng.below(if rng.below(2) == 0 { 3 } else { 200_000_000_000 }))
+  stamped(trace, seconds.map(count => "{Moment.from_seconds(count)}"))
+}
+
+// Writes each machine's log with these stamps, which are by event, and reads them all back.
+pub fn stamped(trace: Trace, stamps: [Text]) -> Logs {
+  var payment = Payment.unknown, readers = trace.machines.map(machine => logs.Reader.new(machine))
+  for event, step in trace.steps {
     deed: Text = match step.action {
       :send(message, attempt) => "send {message.name} to {message.to} attempt={attempt}"
       :receive(message, some(attempt)) =>
@@ -49,9 +57,7 @@ pub fn written_and_read(trace: Trace, clock_seed: u64) -> Logs {
       :note => "note"
     }
 
-    // Half of the stamps are within a few seconds of each other, so that some tie.
-    stamp = Moment.from_seconds(rng.below(if rng.below(2) == 0 { 3 } else { 200_000_000_000 }))
-    readers[step.machine].add_line("{stamp} P1 {deed}", edit payment)
+    readers[step.machine].add_line("{stamps[event]} P1 {deed}", edit payment)
   }
 
   logs.combine(readers.map(reader => reader.finish()), payment)
