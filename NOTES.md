@@ -13,8 +13,8 @@
 7. One event is said to come before another only if that's so however the ambiguous receipts are paired.
 8. No event of a log is silently dropped.
 9. `--out` never overwrites a log that's given, or a file that begins like one.
-10. If the clocks that are used ran steadily and their stamps are exact, every range holds the true value, however the ambiguous receipts are really paired.
-11. Moving all of one machine's stamps by the same amount changes no event's time and no time in transit, and moves no row.
+10. If the clocks that are used ran steadily and their stamps are exact, every range holds the true value, however the ambiguous receipts are really paired, and even across a leap second that the payment's stamps show.
+11. Moving all of one machine's stamps by the same amount changes no event's time and no time in transit, and moves no row, while the stamps show the same leap seconds.
 12. `--zero` by itself changes no order, pairing, verdict or shading.
 13. `--by-time` changes no pairing, verdict or range, nor which events a selection shades.
 

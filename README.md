@@ -71,6 +71,7 @@ Give one file for each machine, converted to the format below, since no other is
     TIME PAYMENT note [any remark]
 
 - `TIME` is RFC 3339, as in `2027-01-08T09:14:02.120Z`. Blank lines and lines that begin with `#` are skipped.
+- If any of the chosen payment's stamps falls in a leap second, as `2016-12-31T23:59:60.5Z` does, that second counts once on every machine's clock, in all gaps, ranges and findings about clocks.
 - Lines end in LF or CR LF. A line with a carriage return inside it is refused, even a comment or another payment's.
 - Sending the same `MESSAGE` to the same machine again is a retry, so give different messages different names.
 - A send with no `attempt=` is numbered after the one before it, from 1. A receipt with `attempt=` is paired with that very send.
@@ -94,6 +95,7 @@ A send's *stray* is a receipt of the same message name, with another sender or r
 - Missing attempts aren't counted off against receipts. Once one is missing, each of its message's unnumbered receipts may be "one that isn't logged". That can call a sure receipt ambiguous, shade amber for blue, or hide a duplicate delivery.
 - Amber can cover too much. When two machines' retries cross, it follows both at once, and so can reach a third machine's message that arrived after the selected event. And a missing attempt 2 is taken to bring news even of what followed attempt 3.
 - `--zero` takes stamps as exact, to the nanosecond. Coarse stamps, drift or an unnoticed jump can make a range wrong. So can a doubled delivery or a missing line that the logs don't show.
+- A leap second that none of the payment's stamps falls in doesn't count, so a gap or a range across it is off by a second. One that counts does so even on a clock that skipped, repeated or smeared it. A stamp can have second 60 only at the end of June 30 or December 31 in UTC, and is believed in any year.
 - A range never shows that one event caused another, even if it puts one wholly before the other. Nor does it rule out any attempt of an ambiguous receipt.
 - With `--by-time`, rows whose ranges overlap may have happened in the other order. In the example above, the credit sorts above the timeout, but may have come after it.
 - `--out` knows a log that isn't given only by its first word. It replaces one that's empty, has only comments, has lost the start of its first line, or is still in another format or in UTF-16. Nor can it stop the shell's `> bank.log`.
@@ -131,15 +133,15 @@ Shading:
 
 Clocks:
 - No change to the stamps changes a pairing or a shade, or which lines are refused as contradictory. Without `--by-time`, none moves a row.
-- If the clocks that are used ran steadily, with exact stamps and no leap second, each event's time, each time in transit and each difference between clocks is within its range, in every explanation.
-- Moving all of a machine's stamps by the same amount changes no event's time, no time in transit and no choice of clocks, and moves no row even with `--by-time`.
+- If the clocks that are used ran steadily, with exact stamps, each event's time, each time in transit and each difference between clocks is within its range, in every explanation. Counting the leap seconds between two stamps is only tested.
+- Moving all of a machine's stamps by the same amount, counting any leap seconds that the stamps show, changes no event's time, no time in transit and no choice of clocks, and moves no row even with `--by-time`.
 - `--zero` adds a time and a time in transit to a row, and changes none of its other words.
 - `--by-time` changes no pairing, range or row's words, nor which events are shaded. The rules on rows and arrows hold with it too.
 - With `--by-time`, a row leaves the order by time only to wait. If it's below a row that sorts later, it must have come after that row, or after one between them.
 
 ### Only tested
 
-- Reading the logs: turning lines into events and their labels, with none dropped for any mix of LF and CR, and turning stamps into times.
+- Reading the logs: turning lines into events and their labels, with none dropped for any mix of LF and CR, refusing a misplaced `attempt=`, and turning stamps into times. On random small logs, a run across a leap second that it shows reads as it would on any other day.
 - That the program is no vaguer than it has to be. The proofs would allow it to call a sure receipt ambiguous, to say "maybe lost" of a send that's surely lost or surely arrived, to count an impossible pairing as possible, or to allow for doubled deliveries when it needn't. On random small logs, its answers equal those of a model that tries every pairing.
 - That amber is just what a chain of possible messages reaches. That can be too much: with three or more machines, a chain through several ambiguous receipts may need pairings that exclude each other.
 - That without `--by-time`, only crossing retries can put an attempt below a receipt that it could be, and so cost it its arrow.

@@ -7,6 +7,11 @@ import ./trace { Action, Attempt, Message, Step, Trace, can_follow }
 // `stamp` is `time` as the log spelled it.
 pub data Entry { line: Int, time: time.Timestamp, stamp: Text, action: Action, remark: Text }
 
+// A Timestamp can't say, since it reads a leap second as the second that follows it.
+fn Entry.is_in_leap_second(self) -> Bool {
+  @stamp.slice("2016-12-31T23:59:".size, "2016-12-31T23:59:60".size) == "60"
+}
+
 pub type Log { pub readonly machine: Text, pub readonly entries: List<Entry> }
   claim every entry in @entries { entry.action.is_by(@machine) }
   claim every later in 0..@entries.size {
@@ -25,8 +30,9 @@ spec fn attempts_rise(earlier: Action, later: Action) -> Bool {
 
 pub data Event { machine: Size, entry: Entry }
 
-// The events are numbered as the trace's steps are.
-pub data Logs { payment: Text, machines: List<Text>, events: List<Event> }
+// The events are numbered as the trace's steps are. `leap_seconds` has those that any of their
+// stamps fall in, in order, each as the Unix time at which it ends.
+pub data Logs { payment: Text, machines: List<Text>, events: List<Event>, leap_seconds: List<Int> }
 
 // Which payment to keep. If the user named none, the logs have to be about just one.
 pub type Payment = named(Text) | found(Text) | unknown
@@ -239,9 +245,23 @@ pub fn combine(logs: [Log], payment: Payment) -> Logs {
 
   match payment {
     :named(id) if events.is_empty() => fail Mismatch.no_such_payment(id)
-    :named(id) | :found(id) => Logs { payment: id, machines, events }
+    :named(id) | :found(id) => Logs {
+      payment: id,
+      machines,
+      leap_seconds: leap_seconds_of(events),
+      events,
+    }
     :unknown => fail Mismatch.no_events
   }
+}
+
+fn leap_seconds_of(events: [Event]) -> List<Int> {
+  var ends = Set<Int>()
+  for event in events {
+    if event.entry.is_in_leap_second() { ends.add(event.entry.time.to_parts().0) }
+  }
+
+  ends.keys().sorted()
 }
 
 pub spec fn Logs.has_trace(self, trace: Trace) -> Bool {
@@ -266,12 +286,23 @@ pub fn Logs.label(self, event: Size) -> Text {
   "{@machines[@events[event].machine]}:{@events[event].entry.line}"
 }
 
-pub fn Logs.time(self, event: Size) -> Moment { @events[event].entry.time.moment() }
+// The event's stamp, plus the leap seconds before it, so that two can be subtracted.
+pub fn Logs.time(self, event: Size) -> Moment {
+  @events[event].entry.time.moment() + 1s * @leap_seconds_before(event)
+}
 
-// The event's stamp to its last digit, counted from 1970.
+// The same to the stamp's last digit, counted from 1970.
 pub fn Logs.nanos(self, event: Size) -> Nanos {
   (seconds, nanos) = @events[event].entry.time.to_parts()
-  i128(seconds) * ranges.second + nanos
+  (i128(seconds) + @leap_seconds_before(event)) * ranges.second + nanos
+}
+
+fn Logs.leap_seconds_before(self, event: Size) -> Size {
+  entry = @events[event].entry
+  (seconds, _) = entry.time.to_parts()
+  @leap_seconds.partition_point(
+    end => end < seconds or (end == seconds and not entry.is_in_leap_second())
+  )
 }
 
 // Finds an event by its label.

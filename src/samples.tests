@@ -32,7 +32,7 @@ pub fn history_of(trace: Trace) -> History? {
     Event { machine: step.machine, entry }
   })
 
-  logs = Logs { payment: "P1", machines: trace.machines, events }
+  logs = Logs { payment: "P1", machines: trace.machines, events, leap_seconds: [] }
   History.of(logs, :at_most_once) catch _ { return none }
 }
 
