@@ -151,4 +151,5 @@ Clocks:
 - The finished SVG and table, apart from the direction of arrows. Tests read them back for random small logs, and check each arrow, stub, question mark, verdict and mark, and the shade's color on the lanes and behind the text. A script checks rows and arrows at up to 10,000 events, and another clicks in Chromium.
 - The summary, including that it names the first stray and just the logs that lack an attempt, and says when doubled deliveries are allowed for.
 - The attempts' numbers in each row, as in "ambiguous: attempt 1 or 2", and the message that names a contradiction's lines.
+- The speed. A script gives a minute each to runs that should take seconds: lossy polling, with up to 125,000 polls as a table and 14,400 as an SVG.
 - The options, the exit codes, and that `--out` never overwrites a log that's given, or a file that begins like one. It's proved that nothing is saved until the check for that has passed, but the check itself is only tested.

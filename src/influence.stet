@@ -6,9 +6,10 @@ import ./pairing {
   source_is_a_candidate,
 }
 import ./pools
-import ./precedence { Frontier, Precedence, is_one_machine_in_order, leads_to, no_event, union }
+import ./precedence { Frontier, Precedence, is_one_machine_in_order, leads_to, no_event }
 import ./runs { Run }
 import ./schedule { Schedule, previous }
+import ./spreading
 import ./trace { Trace }
 
 // How one event bears on another.
@@ -63,68 +64,108 @@ pub spec fn is_link(trace: Trace, pairing: Pairing, from: Int, to: Int) -> Bool 
 pub fn Influence.of(trace: Trace, pairing: Pairing) -> Influence {
   claim if pairing.is_of(trace) { result.is_of(trace, pairing) }
 
-  order = pairing.precedence.order
-  horizons = horizons(trace, pairing.precedence)
-  var possible = copy pairing.precedence.pasts, has_grown = true
-  spec is_sound = pairing.is_of(trace)
-  proof if is_sound { pasts_are_bounded(trace, pairing) }
-
-  // A receipt can be scheduled before a send that it could come from, so one pass isn't enough.
-  while has_grown {
-    invariant if is_sound { is_bounded(trace, pairing, possible) }
-    invariant if is_sound and not has_grown {
-      every event in order.events { is_complete(trace, pairing, possible, event) }
-    }
-
-    has_grown = false
-    for row, event in order.events {
-      invariant if is_sound { is_bounded(trace, pairing, possible) }
-      invariant if is_sound and not has_grown {
-        every done in order.events[..row] { is_complete(trace, pairing, possible, done) }
-      }
-
-      var past = copy possible[event]
-      if previous(order.nodes, event) is some(before) { past = union(past, possible[before]) }
-      if horizons.get(event) is some(horizon) {
-        past = union(past, carried(pairing, possible, event, horizon))
-      }
-
-      prove if is_sound {
-        every from in 0..order.nodes.size {
-          holds(order, past, from)
-            == (holds(order, possible[event], from)
-              or inherits(trace, pairing, possible, from, event))
-        }
-      }
-
-      proof if is_sound { growth_is_bounded(trace, pairing, possible, event, past) }
-      if past != possible[event] {
-        possible[event] = past
-        has_grown = true
-      }
-    }
-  }
-
+  (lanes, routes) = (lanes_of(trace), Routes.of(trace, pairing))
+  by_machine =
+    List.filled_by(lanes.size, machine => news_of(machine, lanes[machine], trace, pairing, routes))
+  possible = List.filled_by(trace.steps.size, event => by_machine.map(news => news[event]))
+  proof if pairing.is_of(trace) { news_makes_frontiers(trace, pairing, by_machine, possible) }
   machines = trace.steps.map(step => step.machine)
   Influence { certain: pairing.precedence.pasts, possible, machines }
 }
 
-// What the message could have brought to the receipt. We know nothing about a send that isn't
-// logged, so that could have followed anything short of the receipt's own consequences.
-fn carried(pairing: Pairing, possible: [Frontier], receipt: Size, horizon: Frontier) -> Frontier {
-  if pairing.may_be_unlogged(receipt) { return horizon }
-  send = pairing.candidates(receipt).last() else panic("a receipt comes from some send")
-  List.filled_by(horizon.size, machine => min(possible[send][machine], horizon[machine]))
+// How news can travel. An event's `followers` are the next one on its machine, and each receipt
+// whose last candidate it is. The `open` receipts are those whose sends may not be logged.
+data Routes { followers: List<List<Size>>, receipts: List<Size> = [], open: List<Size> = [] }
+
+fn Routes.of(trace: Trace, pairing: Pairing) -> Routes {
+  claim if pairing.is_of(trace) { result.are_of(trace, pairing, trace.steps.size) }
+
+  var routes = Routes { followers: List.filled(trace.steps.size, List<Size>()) }
+  for event, step in trace.steps {
+    invariant if pairing.is_of(trace) { routes.are_of(trace, pairing, event) }
+
+    if previous(pairing.precedence.order.nodes, event) is some(before) {
+      routes.followers[before].push(event)
+    }
+
+    if step.action is not :receive(_, _) { continue }
+    routes.receipts.push(event)
+    if pairing.may_be_unlogged(event) { routes.open.push(event) }
+    if pairing.candidates(event).last() is some(send) { routes.followers[send].push(event) }
+  }
+
+  routes
 }
 
-// For each receipt, all the events that don't have to follow it.
-fn horizons(trace: Trace, precedence: Precedence) -> Map<Size, Frontier> {
-  spec order = precedence.order
-  spec is_sound = has_machines(order.nodes, trace)
-  claim every event in 0..trace.steps.size { result.has(event) == trace.is_receipt(event) }
+// For each event, the latest one in the machine's lane that could have influenced it.
+fn news_of(
+  machine: Size,
+  lane: [Size],
+  trace: Trace,
+  pairing: Pairing,
+  routes: Routes,
+) -> List<Int> {
+  spec is_sound = pairing.is_of(trace)
+    and routes.are_of(trace, pairing, trace.steps.size)
+    and is_lane(trace, machine, lane)
   claim if is_sound {
-    every receipt, horizon in result { is_horizon(order, horizon, receipt) }
+    result.size == trace.steps.size and every from in lane {
+      every to in 0..result.size { is_right(trace, pairing, result, from, to) }
+    }
   }
+
+  precedence = pairing.precedence
+  var known = precedence.pasts.map(past => past[machine])
+  var limits = List.filled(trace.steps.size, Int.max_value())
+  prove if is_sound { is_one_machine_in_order(precedence.order, lane) }
+  for done, receipt in routes.receipts {
+    invariant if is_sound {
+      every from in lane {
+        every to, limit in limits {
+          (from > limit)
+            == (routes.receipts[..done].has(to) and leads_to(precedence.order, to, from))
+        }
+      }
+    }
+
+    limits[receipt] = horizon(precedence, lane, receipt)
+  }
+
+  // We know nothing about a send that isn't logged, so that could have followed anything short of
+  // the receipt's own consequences.
+  for done, receipt in routes.open {
+    invariant every to, past in precedence.pasts {
+      known[to]
+        == if routes.open[..done].has(to) { max(past[machine], limits[to]) } else { past[machine] }
+    }
+
+    known[receipt] = max(known[receipt], limits[receipt])
+  }
+
+  // A receipt can be scheduled before a send that it could come from, so one pass isn't enough.
+  news = spreading.spread(known, routes.followers, limits, precedence.order.events)
+  prove every event, row in precedence.order.rows { precedence.order.events[row] == event }
+  prove every from in lane {
+    every to in 0..news.size {
+      if is_sound { is_right(trace, pairing, news, from, to) }
+    }
+  } by {
+    spread_is_right(trace, pairing, routes, known, limits, news, from, to)
+  }
+
+  news
+}
+
+// The last event in the lane that doesn't have to follow the receipt.
+fn horizon(precedence: Precedence, lane: [Size], receipt: Size) -> Int {
+  count = precedence.count_not_after(lane, receipt)
+  if count == 0 { no_event } else { lane[count - 1] }
+}
+
+// Each machine's events, in order.
+fn lanes_of(trace: Trace) -> List<List<Size>> {
+  claim every machine, lane in result { is_lane(trace, machine, lane) }
+  claim every step in trace.steps { step.machine < result.size }
 
   var lanes = List.filled(trace.machines.size, List<Size>())
   for event, step in trace.steps {
@@ -140,28 +181,7 @@ fn horizons(trace: Trace, precedence: Precedence) -> Map<Size, Frontier> {
     lanes[step.machine].push(event)
   }
 
-  prove if is_sound {
-    every lane in lanes { is_one_machine_in_order(order, lane) }
-  }
-
-  var found = Map<Size, Frontier>()
-  for receipt, step in trace.steps {
-    invariant every event in 0..trace.steps.size {
-      found.has(event) == (event < receipt and trace.is_receipt(event))
-    }
-
-    invariant if is_sound {
-      every done, horizon in found { is_horizon(order, horizon, done) }
-    }
-
-    if step.action is not :receive(_, _) { continue }
-    found[receipt] = lanes.map(lane => {
-      count = precedence.count_not_after(lane, receipt)
-      if count == 0 { no_event } else { Int(lane[count - 1]) }
-    })
-  }
-
-  found
+  lanes
 }
 
 pub fn Influence.bearing(self, event: Size, on: Size) -> Bearing {

@@ -7,12 +7,6 @@ spec fn holds(order: Schedule, frontier: [Int], event: Int) -> Bool {
     and event <= frontier[order.nodes[event].machine]
 }
 
-spec fn is_horizon(order: Schedule, horizon: [Int], receipt: Int) -> Bool {
-  every event in 0..order.nodes.size {
-    holds(order, horizon, event) == not leads_to(order, receipt, event)
-  }
-}
-
 // Whether one step of the search adds `from` to the frontier of `to`.
 spec fn inherits(trace: Trace, pairing: Pairing, possible: [Frontier], from: Int, to: Int) -> Bool {
   require 0 <= to < possible.size, possible.size == trace.steps.size
@@ -54,12 +48,6 @@ spec fn is_fair(trace: Trace, pairing: Pairing, frontier: [Int], to: Int) -> Boo
   }
 }
 
-proof fn link_extends_chain(trace: Trace, pairing: Pairing, from: Int, through: Int, to: Int) {
-  require 0 <= through < trace.steps.size, is_link(trace, pairing, through, to)
-  require from == through or is_chained(trace, pairing, from, through)
-  claim is_chained(trace, pairing, from, to)
-}
-
 proof fn causes_are_chained(trace: Trace, pairing: Pairing, from: Int, to: Int) {
   spec order = pairing.precedence.order
 
@@ -79,56 +67,163 @@ proof fn causes_are_chained(trace: Trace, pairing: Pairing, from: Int, to: Int) 
   }
 }
 
-proof fn pasts_are_bounded(trace: Trace, pairing: Pairing) {
-  require pairing.is_of(trace)
-  claim is_bounded(trace, pairing, pairing.precedence.pasts)
+spec fn is_route(trace: Trace, pairing: Pairing, from: Int, to: Int) -> Bool {
+  (0 < to < trace.steps.size
+      and from == to - 1
+      and trace.steps[from].machine == trace.steps[to].machine)
+    or (trace.is_receipt(to) and pairing.sends_for(to).last() is some(send) and send == from)
+}
 
-  spec order = pairing.precedence.order
-  prove every to in 0..trace.steps.size {
-    every from in 0..trace.steps.size {
-      if leads_to(order, from, to) {
-        is_chained(trace, pairing, from, to) and (from == to or not leads_to(order, to, from))
+// Whether these are the routes into the events before `end`.
+spec fn Routes.are_of(self, trace: Trace, pairing: Pairing, end: Int) -> Bool {
+  @followers.size == trace.steps.size
+    and (every from, targets in @followers {
+      (every to in targets { is_route(trace, pairing, from, to) }) and every to in 0..end {
+        if is_route(trace, pairing, from, to) { targets.has(to) }
       }
+    })
+    and every event in 0..trace.steps.size {
+      @receipts.has(event) == (event < end and trace.is_receipt(event))
+        and @open.has(event) == (event < end and trace.is_receipt(event) and pairing.is_open(event))
     }
-  } by {
-    causes_are_chained(trace, pairing, from, to)
-    precedence.only_earlier_rows_lead_to(order, to)
-    precedence.only_earlier_rows_lead_to(order, from)
+}
+
+spec fn is_lane(trace: Trace, machine: Int, lane: [Size]) -> Bool {
+  pools.is_rising(lane)
+    and (every event in lane {
+      event < trace.steps.size and trace.steps[event].machine == machine
+    })
+    and every event, step in trace.steps {
+      if step.machine == machine { lane.has(event) }
+    }
+}
+
+// Whether news of `from` is shut out by just the receipts that it has to follow.
+spec fn are_limits(trace: Trace, pairing: Pairing, limits: [Int], from: Int) -> Bool {
+  limits.size == trace.steps.size and every to, limit in limits {
+    (from > limit) == (trace.is_receipt(to) and leads_to(pairing.precedence.order, to, from))
   }
 }
 
-proof fn growth_is_bounded(
-  trace: Trace,
-  pairing: Pairing,
-  possible: [Frontier],
-  to: Int,
-  past: [Int],
-) {
+// Whether `to` has news of `from` before any is passed on.
+spec fn starts_with(trace: Trace, pairing: Pairing, from: Int, to: Int) -> Bool {
   spec order = pairing.precedence.order
+  leads_to(order, from, to)
+    or (trace.is_receipt(to) and pairing.is_open(to) and not leads_to(order, to, from))
+}
 
-  require pairing.is_of(trace), is_bounded(trace, pairing, possible), 0 <= to < possible.size
-  require every from in 0..possible.size {
-    holds(order, past, from)
-      == (holds(order, possible[to], from) or inherits(trace, pairing, possible, from, to))
-  }
-
-  claim is_fair(trace, pairing, past, to)
-
-  prove every from in 0..possible.size {
-    if inherits(trace, pairing, possible, from, to) {
-      is_chained(trace, pairing, from, to) and not leads_to(order, to, from)
-    }
-  } by {
-    if to > 0
-        and trace.steps[to - 1].machine == trace.steps[to].machine
-        and holds(order, possible[to - 1], from) {
-      precedence.leads_through(order, to - 1, to, from)
+// What is_fair and is_complete ask about two events, of the news from the first one's machine.
+spec fn is_right(trace: Trace, pairing: Pairing, news: [Int], from: Int, to: Int) -> Bool {
+  spec order = pairing.precedence.order
+  0 <= to < news.size
+    and if from <= news[to] {
+      is_chained(trace, pairing, from, to) and (from == to or not leads_to(order, to, from))
     } else {
-      if not pairing.is_open(to) {
-        if pairing.sends_for(to).last() is some(send) {
-          link_extends_chain(trace, pairing, from, send, to)
+      not starts_with(trace, pairing, from, to) and every through, latest in news {
+        if is_route(trace, pairing, through, to) and from <= latest {
+          leads_to(order, to, from)
+            and not (through == to - 1 and trace.steps[through].machine == trace.steps[to].machine)
         }
       }
+    }
+}
+
+proof fn spread_is_right(
+  trace: Trace,
+  pairing: Pairing,
+  routes: Routes,
+  known: [Int],
+  limits: [Int],
+  news: [Int],
+  from: Int,
+  to: Int,
+) {
+  spec order = pairing.precedence.order
+  spec count = trace.steps.size
+
+  require pairing.is_of(trace),
+    routes.are_of(trace, pairing, count),
+    known.size == news.size == count
+  require 0 <= from < count, 0 <= to < count, are_limits(trace, pairing, limits, from)
+  require every event, latest in known {
+    (from <= latest) == starts_with(trace, pairing, from, event) and latest <= news[event]
+  }
+
+  require every event, latest in news {
+    spreading.is_passed(latest, routes.followers[event], limits, news)
+  }
+
+  require spreading.keeps_seals(known, routes.followers, limits, news)
+
+  claim is_right(trace, pairing, news, from, to)
+
+  // The news can't get into a fenced group that lacks `from`.
+  prove every event in 0..count {
+    if starts_with(trace, pairing, from, event) { is_chained(trace, pairing, from, event) }
+  } by {
+    if leads_to(order, from, event) { causes_are_chained(trace, pairing, from, event) }
+  }
+
+  prove every group: List<Size> {
+    if is_fenced(trace, pairing, group) and not group.has(from) {
+      spreading.is_below(group, from, news)
+    }
+  } by {
+    prove spreading.is_sealed(group, from, routes.followers, limits)
+    prove spreading.is_below(group, from, known)
+  }
+
+  // Nor can it get into the past of `from`, whose receipts all shut it out.
+  spec past = order.events.filter(event => event != from and leads_to(order, event, from))
+  prove every event in 0..count {
+    past.has(event) == (event != from and leads_to(order, event, from))
+  } by {
+    prove order.events[order.rows[event]] == event
+  }
+
+  prove every event in 0..count {
+    if leads_to(order, event, from) {
+      (event == from or not leads_to(order, from, event))
+        and (if event > 0 and trace.steps[event - 1].machine == trace.steps[event].machine {
+          past.has(event - 1)
+        })
+    }
+  } by {
+    precedence.only_earlier_rows_lead_to(order, event)
+    precedence.only_earlier_rows_lead_to(order, from)
+    precedence.leads_through(order, event - 1, event, from)
+  }
+
+  prove spreading.is_sealed(past, from, routes.followers, limits)
+  prove spreading.is_below(past, from, known)
+  prove spreading.is_below(past, from, news)
+}
+
+proof fn news_makes_frontiers(
+  trace: Trace,
+  pairing: Pairing,
+  by_machine: [List<Int>],
+  possible: [Frontier],
+) {
+  require pairing.is_of(trace), possible.size == trace.steps.size
+  require every news in by_machine { news.size == possible.size }
+  require every to, frontier in possible {
+    frontier.size == by_machine.size
+      and every machine, news in by_machine { frontier[machine] == news[to] }
+  }
+
+  require every from, step in trace.steps {
+    step.machine < by_machine.size and every to in 0..possible.size {
+      is_right(trace, pairing, by_machine[step.machine], from, to)
+    }
+  }
+
+  claim is_bounded(trace, pairing, possible)
+  claim every to in 0..possible.size { is_complete(trace, pairing, possible, to) }
+
+  prove every from, step in trace.steps {
+    every to, frontier in possible {
+      holds(pairing.precedence.order, frontier, from) == (from <= by_machine[step.machine][to])
     }
   }
 }
