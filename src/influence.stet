@@ -174,10 +174,6 @@ fn lanes_of(trace: Trace) -> List<List<Size>> {
         and every other in lane { other < event and trace.steps[other].machine == machine }
     }
 
-    invariant every done in 0..event {
-      trace.steps[done].machine < lanes.size and lanes[trace.steps[done].machine].has(done)
-    }
-
     lanes[step.machine].push(event)
   }
 

@@ -22,9 +22,8 @@ pub fn spread(start: [Int], links: [List<Size>], limits: [Int], order: [Size]) -
     pending: Heap(),
   }
 
-  for turn, node in order {
+  for node in order {
     invariant search.is_from(start, links, limits), search.forgets_nothing(links, limits)
-    invariant every done in order[..turn] { search.has_had_turn.get(done) == true }
 
     search.pass_on(node, links, limits)
   }

@@ -170,7 +170,6 @@ proof fn spread_is_right(
     }
   } by {
     prove spreading.is_sealed(group, from, routes.followers, limits)
-    prove spreading.is_below(group, from, known)
   }
 
   // Nor can it get into the past of `from`, whose receipts all shut it out.
@@ -191,7 +190,6 @@ proof fn spread_is_right(
   } by {
     precedence.only_earlier_rows_lead_to(order, event)
     precedence.only_earlier_rows_lead_to(order, from)
-    precedence.leads_through(order, event - 1, event, from)
   }
 
   prove spreading.is_sealed(past, from, routes.followers, limits)
@@ -220,12 +218,6 @@ proof fn news_makes_frontiers(
 
   claim is_bounded(trace, pairing, possible)
   claim every to in 0..possible.size { is_complete(trace, pairing, possible, to) }
-
-  prove every from, step in trace.steps {
-    every to, frontier in possible {
-      holds(pairing.precedence.order, frontier, from) == (from <= by_machine[step.machine][to])
-    }
-  }
 }
 
 proof fn frontiers_rise(
