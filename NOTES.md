@@ -1,7 +1,7 @@
 # Notes
 
 ## Open questions
-- Is it right that `--by-time` gives way to rules 1 and 2? Its ticket doesn't name them, but its order alone would break them where a receipt ties with its send from a later lane, and where `at least`, `at most` or `unknown` sorts an event above one that must have come before it. The rules are kept there, so such a row is lower than its time would put it.
+None.
 
 ## Rules that must always hold
 1. No message arrives before it leaves.
@@ -35,7 +35,7 @@
 - A message's attempts leave in the order of their numbers, logged or not. So a receipt of a missing attempt comes after the logged attempts with lower numbers, and a receipt with no number comes after attempt 1, even where no arrow joins them.
 - Retries that the sender's log lacks are counted too, up to the highest number in any log, as in "sent at least 3 times". A receipt of one shows its number.
 - A receipt whose send may not be logged could have been influenced by any event that doesn't have to follow it.
-- Amber leaves out nothing that logged receipts could have brought, but may cover too much in two ways: it follows both of two crossing retries at once, and it lets a missing attempt bring news of what followed a later one.
+- Amber leaves out nothing that logged receipts could have brought, but may cover too much in two ways: it follows a chain of ambiguous receipts even if their pairings exclude each other, and it lets a missing attempt bring news of what followed a later one.
 - Logs that no pairing explains, such as a reply received before its request was sent, are refused, with the lines that conflict.
 - A machine can't send a message to itself.
 - An ambiguous receipt has a dashed arrow from each attempt that it could be, with two exceptions. An attempt that's lower on the page has no arrow to it. That happens with `--by-time`, or when retries cross, so that the receipt may itself lead to one of its attempts. And with more than six above it, only the first and last of those are drawn. The receipt's text and shading still cover them all, and an attempt that's left with no arrow gets a gray stub.

@@ -84,20 +84,25 @@ A machine's log is *incomplete* if the summary says that an attempt, of any of t
 A send's *stray* is a receipt of the same message name, with another sender or receiver, in any log but the sender's, whose send isn't or may not be logged. It often means that a machine goes by two names, as when `bank.log.1` names its machine `bank.log`. In place of the loss, the summary names the first stray, by lane and then by line.
 
 - A log can lack lines without showing it. If it was cut short, or only dropped a receipt, a message that arrived is called lost.
+- An incomplete log is still trusted for its other messages. If it lost a first attempt and kept an unnumbered retry, the receipt is "sent at" the retry. That can put a credit surely after a timeout that it really preceded.
 - A stray isn't paired with the send, so the order, shades and ranges lack that link until you mend the names. It may also be unrelated, and then a real loss reads `no receipt logged`.
 - A misnamed receipt is no stray if its message's name differs too, or if a logged send explains it. So with `pay` in `bank.log.1` and an unnumbered retry in `bank.log`, the retry gets the receipts, and the first is called lost. Join a rotated log's parts into one file.
 - A number that's written any other way, such as `Attempt=2`, `(attempt=2)` or `EUR,attempt=2`, is just a remark, which can swap the lost attempt and the delivered one. A second `attempt=` on a line is a remark too.
+- Other slips in converting a log go unnoticed too. A send's line that's repeated exactly becomes a retry. A receipt that's joined onto a torn note becomes its remark, and its send is called lost.
 - Only LF or CR LF ends a line. A form feed, a vertical tab, U+0085, U+2028 or U+2029 is ordinary text, so a log that ends its lines with one is read as a single line, and its events can pass for a remark or a comment.
 - Shading follows only logged receipts. A request whose receipt isn't logged may be left unshaded when you select what it caused on another machine.
+- Only the chosen payment's lines count, so influence that came by another payment's message isn't shaded.
 - A retry may overtake the attempt before it, so the order of two receipts doesn't say which is which.
 - An attempt is taken to arrive at most once, unless nothing else explains the logs or you give `--duplicates`. Then any of the payment's messages may have been doubled, so more receipts can be ambiguous. The summary says when this is so.
 - One send with two unnumbered receipts is shown as a duplicate delivery, and doesn't make the sender's log incomplete, even if that log really dropped a retry.
 - Missing attempts aren't counted off against receipts. Once one is missing, each of its message's unnumbered receipts may be "one that isn't logged". That can call a sure receipt ambiguous, shade amber for blue, or hide a duplicate delivery.
-- Amber can cover too much. When two machines' retries cross, it follows both at once, and so can reach a third machine's message that arrived after the selected event. And a missing attempt 2 is taken to bring news even of what followed attempt 3.
+- Amber can cover too much, with no bound. It follows a chain of ambiguous receipts even if their pairings exclude each other, and so can reach a third machine's message that arrived after the selected event. Retries that cross can do that. So can polling with one loss each way, where that message may be hours later. And a missing attempt 2 is taken to bring news even of what followed attempt 3.
 - `--zero` takes stamps as exact, to the nanosecond. Coarse stamps, drift or an unnoticed jump can make a range wrong. So can a doubled delivery or a missing line that the logs don't show.
+- Ranges can look surer than they are. Stamps in whole seconds can give exactly `T+1s`, or `took 0s`. And a clock is still used, with no warning, if only another payment's lines show that it went back.
 - A leap second that none of the payment's stamps falls in doesn't count, so a gap or a range across it is off by a second. One that counts does so even on a clock that skipped, repeated or smeared it. A stamp can have second 60 only at the end of June 30 or December 31 in UTC, and is believed in any year.
 - A range never shows that one event caused another, even if it puts one wholly before the other. Nor does it rule out any attempt of an ambiguous receipt.
 - With `--by-time`, rows whose ranges overlap may have happened in the other order. In the example above, the credit sorts above the timeout, but may have come after it.
+- Use `--text` for long polling with losses. Its SVG is slow to open: for 2,500 polls, Chromium with no GPU took over three minutes, and nearly one to answer a click. Writing it takes about 2 seconds for 14,400 polls, but 45 for 125,000.
 - `--out` knows a log that isn't given only by its first word. It replaces one that's empty, has only comments, has lost the start of its first line, or is still in another format or in UTF-16. Nor can it stop the shell's `> bank.log`.
 
 ## What's proved, and what's tested
