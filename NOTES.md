@@ -1,7 +1,7 @@
 # Notes
 
 ## Open questions
-None.
+- Should a doubled delivery count as a stray? If `pay` is in `bank.log.1`, its unnumbered retry is in `bank.log` and the switch logs both, the retry explains both receipts. So neither is a stray, and the first `pay` is called lost.
 
 ## Rules that must always hold
 1. No message arrives before it leaves.
@@ -14,7 +14,7 @@ None.
 8. No event of a log is silently dropped.
 9. `--out` never overwrites a log that's given, or a file that begins like one.
 10. If the clocks that are used ran steadily and their stamps are exact, every range holds the true value, however the ambiguous receipts are really paired, and even across a leap second that the payment's stamps show.
-11. Moving all of one machine's stamps by the same amount changes no event's time and no time in transit, and moves no row, while the stamps show the same leap seconds.
+11. Moving all of one machine's stamps by the same amount changes no event's time and no time in transit, and moves no row, while the stamps show the same leap seconds. The amount counts those seconds too.
 12. `--zero` by itself changes no order, pairing, verdict or shading.
 13. `--by-time` changes no pairing, verdict or range, nor which events a selection shades.
 
