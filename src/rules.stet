@@ -1,5 +1,12 @@
-// The rules of NOTES.md, as claims on the answers that the user is shown. runs.stet defines what it
-// means for a run to explain the logs.
+// Most of the numbered rules of NOTES.md, as claims on the answers that the user is shown.
+// runs.stet defines what it means for a run to explain the logs.
+//
+// These have their claims beside the code that they're about:
+// - Rule 1, for the arrows that are drawn: arrows.all and diagram.arrow.
+// - Rule 2, for joining the logs: logs.combine.
+// - Rule 5: history.clocks_change_nothing.
+// - Rule 8: main.run.
+// - Rule 10: timeline.settings_change_nothing.
 import ./arrows
 import ./history { History }
 import ./influence
@@ -241,7 +248,7 @@ spec fn are_true_times(times: [Nanos], run: Run, logs: Logs, timeline: Timeline)
     }
 }
 
-// Rule 10. An event's time, its time in transit and its clock's lead are all within their ranges.
+// Rule 9. An event's time, its time in transit and its clock's lead are all within their ranges.
 pub proof fn ranges_hold_the_truth(
   history: History,
   run: Run,
@@ -276,14 +283,14 @@ pub proof fn ranges_hold_the_truth(
   }
 }
 
-// Rule 12. A timeline adds to a line and changes nothing in it, so the claims above still apply.
+// Rule 11. A timeline adds to a line and changes nothing in it, so the claims above still apply.
 pub proof fn timelines_only_add(history: History, timeline: Timeline, event: Size) {
   claim if wording.line(history, event, timeline) returns timed {
     wording.line(history, event) == Line { ..timed, time: none, transit: "" }
   }
 }
 
-// Rule 13. Sorting by time moves the rows and nothing else, so the claims above still apply.
+// Rule 11. Sorting by time moves the rows and nothing else, so the claims above still apply.
 pub proof fn sorting_only_moves_rows(history: History, zero: Size, event: Size, selected: Size) {
   spec trace = history.logs.trace()
 
