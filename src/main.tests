@@ -1283,3 +1283,229 @@ test "a reader that goes away ends the tool with 141" with scenarios {
     expect process.wait_for_exit(1m) == 141
   })
 }
+
+test "with --duplicates, a second receipt needn't follow the retry" with scenarios {
+  with_logs(() => {
+    write_file(
+      "a/app.log",
+      """
+        machine bank
+        2027-01-08T09:00:00Z P send pay to switch
+        2027-01-08T09:00:05Z P note timed out
+        2027-01-08T09:00:06Z P send pay to switch
+        """,
+    )
+    write_file(
+      "b/app.log",
+      """
+        machine switch
+        2027-01-08T09:00:07Z P recv pay from bank
+        2027-01-08T09:00:08Z P recv pay from bank
+        """,
+    )
+    stdout = """
+      Payment P
+
+      *  bank:2    09:00:00Z       send pay to switch [maybe lost]
+      ?  bank:3    09:00:05Z  +5s  timed out
+      ?  bank:4    09:00:06Z  +1s  retry pay to switch, attempt 2 [maybe lost]
+      *  switch:2  09:00:07Z       receive pay from bank [ambiguous: attempt 1 or 2]
+      >  switch:3  09:00:08Z  +1s  receive pay from bank [ambiguous: attempt 1 or 2]
+
+      > selected   * must have come before it   ? may have influenced it
+
+      - pay from bank to switch was sent twice and received twice. Maybe lost: attempt 1 or 2.
+      - This allows that the network delivered one attempt more than once.
+
+      """
+
+    expect run_command("a/app.log b/app.log --text --duplicates --select switch:3")
+      == CommandResult { stdout }
+  })
+}
+
+test "a contradiction is refused as a table too" with scenarios {
+  with_logs(() => {
+    write_file(
+      "bank.log",
+      """
+        2027-01-08T09:00:00Z P recv ok from switch
+        2027-01-08T09:00:01Z P send pay to switch
+        """,
+    )
+    write_file(
+      "switch.log",
+      """
+        2027-01-08T09:00:02Z P note up
+        2027-01-08T09:00:03Z P recv pay from bank
+        2027-01-08T09:00:04Z P send ok to bank
+        """,
+    )
+    stderr = "causality: the logs contradict each other: bank:1 receives what is only sent after "
+      + "switch:2, and switch:2 receives what is only sent after bank:1\n"
+    expect run_command("bank.log switch.log --text") == CommandResult { exit_code: 1, stderr }
+  })
+}
+
+test "a doubled delivery isn't a stray, so a send in a rotated log can be called lost"
+    with scenarios {
+  with_logs(() => {
+    write_file("bank.log.1", "2027-01-08T09:00:00Z P send pay to switch")
+    write_file("bank.log", "2027-01-08T09:00:05Z P send pay to switch")
+    write_file(
+      "switch.log",
+      """
+        2027-01-08T09:00:06Z P recv pay from bank
+        2027-01-08T09:00:07Z P recv pay from bank
+        """,
+    )
+    stdout = """
+      Payment P
+
+      bank.log:1  09:00:00Z       send pay to switch [lost]
+      bank:1      09:00:05Z       send pay to switch
+      switch:1    09:00:06Z       receive pay from bank [sent at bank:1]
+      switch:2    09:00:07Z  +1s  receive pay from bank [sent at bank:1]
+
+      - pay from bank.log to switch was sent once and never received. Lost: attempt 1.
+      - pay from bank to switch was sent once and received twice.
+      - This allows that the network delivered one attempt more than once.
+
+      """
+
+    expect run_command("bank.log.1 bank.log switch.log --text") == CommandResult { stdout }
+  })
+}
+
+test "each send with no receipt has its own reason" with scenarios {
+  with_logs(() => {
+    write_file(
+      "bank.log",
+      """
+        2027-01-08T09:00:00Z P send pay to audit
+        2027-01-08T09:00:01Z P send pay to switch
+        2027-01-08T09:00:02Z P send pay to backup
+        2027-01-08T09:00:03Z P send cancel to backup
+        2027-01-08T09:00:04Z P recv ok from switch
+        """,
+    )
+    write_file("switch.log", "2027-01-08T09:00:00Z P note up")
+    write_file("backup.log", "2027-01-08T09:00:05Z P recv pay from Bank")
+    stdout = """
+      Payment P
+
+      bank:1    09:00:00Z       send pay to audit [receiver has no log]
+      bank:2    09:00:01Z  +1s  send pay to switch [no receipt logged]
+      bank:3    09:00:02Z  +1s  send pay to backup [no receipt logged]
+      bank:4    09:00:03Z  +1s  send cancel to backup [lost]
+      bank:5    09:00:04Z  +1s  receive ok from switch [send isn't logged]
+      switch:1  09:00:00Z       up
+      backup:1  09:00:05Z       receive pay from Bank [send isn't logged]
+
+      - pay from bank to switch was sent once. The log of switch is incomplete, and shows no receipt of attempt 1.
+      - pay from bank to backup was sent once. The log of backup shows no receipt of attempt 1, but backup:1 receives pay from Bank, so check the machines' names.
+      - cancel from bank to backup was sent once and never received. Lost: attempt 1.
+      - ok from switch to bank was received once. An attempt is missing from the log of switch.
+      - There's no log for audit, so nothing that it did is known.
+      - There's no log for Bank, so nothing that it did is known.
+
+      """
+
+    expect run_command("bank.log switch.log backup.log --text") == CommandResult { stdout }
+  })
+}
+
+test "gaps count whole microseconds, and ranges nanoseconds" with scenarios {
+  with_logs(() => {
+    write_file(
+      "a.log",
+      """
+        2027-01-08T09:00:00.000000900Z P note start
+        2027-01-08T09:00:00.001001100Z P note end
+        """,
+    )
+    write_file(
+      "b.log",
+      """
+        2027-01-08T09:00:00.000000002Z P note start
+        2027-01-08T09:00:00.000000001Z P note end
+        """,
+    )
+    stdout = """
+      Payment P
+
+      a:1  09:00:00.000000900Z            T+0s        start
+      a:2  09:00:00.001001100Z  +1.001ms  T+1.0002ms  end
+      b:1  09:00:00.000000002Z            unknown     start
+      b:2  09:00:00.000000001Z  +0s       unknown     end
+
+      - T is the time of a:1. Ranges assume that the clocks ran steadily.
+      - The clock of b isn't used, since it went back.
+
+      """
+
+    expect run_command("a.log b.log --text --zero a:1") == CommandResult { stdout }
+  })
+}
+
+test "a leap second that only another payment stamps doesn't count" with scenarios {
+  with_logs(() => {
+    write_file(
+      "a.log",
+      """
+        2016-12-31T23:59:59.9Z P note start
+        2016-12-31T23:59:60.5Z Q note other
+        2017-01-01T00:00:00.7Z P note end
+        """,
+    )
+    stdout = """
+      Payment P
+
+      a:1  23:59:59.9Z          T+0s     start
+      a:3  00:00:00.7Z  +800ms  T+800ms  end
+
+      - T is the time of a:1. Ranges assume that the clocks ran steadily.
+
+      """
+
+    expect run_command("a.log --text -p P --zero a:1") == CommandResult { stdout }
+  })
+}
+
+test "by time, a row waits for a cause whose time is unknown" with scenarios {
+  with_logs(() => {
+    write_file(
+      "bank.log",
+      """
+        2027-01-08T09:00:00Z P send pay to switch
+        2027-01-08T09:00:09Z P note timed out
+        """,
+    )
+    write_file(
+      "switch.log",
+      """
+        2027-01-08T09:00:02Z P recv pay from bank
+        2027-01-08T09:00:03Z P recv clear from fraud
+        """,
+    )
+    write_file("fraud.log", "2027-01-08T09:00:01Z P send clear to switch")
+    stdout = """
+      Payment P
+
+      bank:1    09:00:00Z       T+0s           send pay to switch
+      switch:1  09:00:02Z       at least T+0s  receive pay from bank [sent at bank:1]
+      bank:2    09:00:09Z  +9s  T+9s           timed out
+      fraud:1   09:00:01Z       unknown        send clear to switch
+      switch:2  09:00:03Z  +1s  at least T+1s  receive clear from fraud [sent at fraud:1]
+
+      - T is the time of bank:1. Ranges assume that the clocks ran steadily.
+      - The clock of switch minus that of bank is at most 2s.
+      - The clock of fraud minus that of bank is unknown.
+      - Rows are sorted by time from T, which doesn't show what caused what.
+
+      """
+
+    expect run_command("bank.log switch.log fraud.log --text --zero bank:1 --by-time")
+      == CommandResult { stdout }
+  })
+}
