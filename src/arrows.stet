@@ -88,16 +88,20 @@ pub fn stubs(history: History, arrows: [Arrow]) -> List<(Size, Stub)> {
     }
   }
 
-  // A stub says that a message is lost if its fate does, and only then.
+  // A stub says that a message is lost if that's why it has no receipt, and only then.
   claim every event in history.causes.order.events {
     result.has((event, :lost))
-      == (history.action(event) is :send(_, _) and history.causes.pairing.fate(event) is :lost)
+      == (history.action(event) is :send(message, _)
+        and history.causes.pairing.fate(event) is :unreceived
+        and history.causes.reasons.get(message) == :lost)
   }
 
   pairing = history.causes.pairing
+  reasons = history.causes.reasons
   joined = Set.of(arrows.map(arrow => arrow.send))
   history.causes.order.events.filter_map(event => match history.action(event) {
-    :send(_, _) if pairing.fate(event) is :lost => (event, :lost)
+    :send(message, _) if pairing.fate(event) is :unreceived and reasons[message] is :lost =>
+      (event, :lost)
     :send(_, _) if not joined.has(event) => (event, :to_unknown)
     :receive(_, _) if pairing.may_be_unlogged(event) => (event, :from_unknown)
     else => none

@@ -1,6 +1,7 @@
 // Sums up what's unusual in a payment's history.
 import ./history { History }
 import ./pools { Exchange }
+import ./reasons { Reason }
 import ./schedule
 import ./timeline { Timeline }
 import ./trace { Message }
@@ -34,22 +35,62 @@ pub fn of(history: History, timeline: Timeline? = none) -> List<Finding> {
   found
 }
 
-// Returns none for a message that was sent once and received once.
+// Returns none for a message that was sent once and received once, as far as the logs can tell.
 fn about_message(history: History, message: Message, exchange: Exchange) -> Finding? {
-  lacks_sends = history.logs.machines.has(message.from) and exchange.lacks_sends()
-  highest = exchange.highest_attempt()
-  sends = exchange.sends.map(((send, _)) => send)
-  lost = sends.filter(send => history.causes.pairing.fate(send) is :lost)
-  unconfirmed = sends.filter(send => history.causes.pairing.fate(send) is :unconfirmed)
-  uncertain = sends.filter(send => history.causes.pairing.fate(send) is :uncertain)
-  strayed = sends.filter(send => history.causes.pairing.fate(send) is :strayed(_))
-  lacks_receipts = not lost.is_empty() or not unconfirmed.is_empty() or not strayed.is_empty()
-  if highest == 1 and exchange.receipts.size <= 1 and not lacks_receipts and not lacks_sends {
-    return none
+  var unreceived = List<Size>(), uncertain = List<Size>()
+  for (send, _) in exchange.sends {
+    match history.causes.pairing.fate(send) {
+      :delivered => {}
+      :uncertain => uncertain.push(send)
+      :unreceived => unreceived.push(send)
+    }
   }
 
+  reason = history.causes.reasons.get(message)
+  var details = ""
+  if reason is some(why) and about_unreceived(history, message, unreceived, why) is some(sentence) {
+    details.add(" {sentence}")
+  }
+
+  if not uncertain.is_empty() {
+    details.add(" Maybe lost: {wording.attempts(history, uncertain, "or")}.")
+  }
+
+  highest = exchange.highest_attempt()
+  if history.logs.machines.has(message.from) and exchange.lacks_sends() {
+    subject = if highest - exchange.sends.size == 1 { "An attempt is" } else { "Some attempts are" }
+    details.add(" {subject} missing from the log of {message.from}.")
+  }
+
+  if highest == 1 and exchange.receipts.size <= 1 and details.is_empty() { return none }
+
+  is_lost = reason == :lost
+  counts = tally(exchange, is_lost)
+  text = "{message.name} from {message.from} to {message.to} was {counts}.{details}"
+  Finding { tone: if is_lost { :loss } else { :doubt }, text }
+}
+
+// Returns none if the receiver has no log, since that gets a finding of its own.
+fn about_unreceived(history: History, message: Message, sends: [Size], reason: Reason) -> Text? {
+  attempts = wording.attempts(history, sends, "and")
+  match reason {
+    :no_log => none
+    :incomplete_log => "The log of {message.to} is incomplete, and shows no receipt of {attempts}."
+    :stray(receipt) => {
+      sender = history.action(receipt).peer() else panic("a stray is a receipt")
+      stray = "{history.logs.label(receipt)} receives {message.name} from {sender}"
+      "The log of {message.to} shows no receipt of {attempts}, "
+        + "but {stray}, so check the machines' names."
+    }
+    :lost => "Lost: {attempts}."
+  }
+}
+
+// As in "sent twice and received once".
+fn tally(exchange: Exchange, is_lost: Bool) -> Text {
+  highest = exchange.highest_attempt()
   var counts = List<Text>()
-  if highest == sends.size {
+  if highest == exchange.sends.size {
     counts.push("sent {times(highest)}")
   } else if highest > 1 {
     counts.push("sent at least {times(highest)}")
@@ -57,35 +98,11 @@ fn about_message(history: History, message: Message, exchange: Exchange) -> Find
 
   if not exchange.receipts.is_empty() {
     counts.push("received {times(exchange.receipts.size)}")
-  } else if not lost.is_empty() {
+  } else if is_lost {
     counts.push("never received")
   }
 
-  var text = "{message.name} from {message.from} to {message.to} was {counts.join(" and ")}."
-  if not lost.is_empty() { text.add(" Lost: {wording.attempts(history, lost, "and")}.") }
-  if not unconfirmed.is_empty() {
-    attempts = wording.attempts(history, unconfirmed, "and")
-    text.add(" The log of {message.to} is incomplete, and shows no receipt of {attempts}.")
-  }
-
-  if strayed.first() is some(send) and history.causes.pairing.fate(send) is :strayed(receipt) {
-    attempts = wording.attempts(history, strayed, "and")
-    sender = history.action(receipt).peer() else panic("a stray is a receipt")
-    stray = "{history.logs.label(receipt)} receives {message.name} from {sender}"
-    text.add(" The log of {message.to} shows no receipt of {attempts},")
-    text.add(" but {stray}, so check the machines' names.")
-  }
-
-  if not uncertain.is_empty() {
-    text.add(" Maybe lost: {wording.attempts(history, uncertain, "or")}.")
-  }
-
-  if lacks_sends {
-    subject = if highest - sends.size == 1 { "An attempt is" } else { "Some attempts are" }
-    text.add(" {subject} missing from the log of {message.from}.")
-  }
-
-  Finding { tone: if lost.is_empty() { :doubt } else { :loss }, text }
+  counts.join(" and ")
 }
 
 fn times(count: Int) -> Text {

@@ -4,12 +4,18 @@ import ./logs { Logs }
 import ./pairing { Pairing }
 import ./pools { Delivery }
 import ./ranges { Range, sorts_before }
+import ./reasons { Reason }
 import ./runs { can_be_explained }
 import ./schedule { Schedule }
-import ./trace { Action, Attempt, Trace }
+import ./trace { Action, Attempt, Message, Trace }
 
 // `order` is the order in which the events are shown.
-pub data Causes { pairing: Pairing, influence: Influence, order: Schedule }
+pub data Causes {
+  pairing: Pairing,
+  reasons: Map<Message, Reason>,
+  influence: Influence,
+  order: Schedule,
+}
 
 pub data History { logs: Logs, causes: Causes, is_by_time: Bool = false }
 
@@ -21,6 +27,7 @@ pub spec fn History.is_of(self, trace: Trace) -> Bool {
 pub spec fn Causes.are_of(self, trace: Trace) -> Bool {
   spec nodes = @pairing.precedence.order.nodes
   @influence.is_of(trace, @pairing)
+    and reasons.are_true(@reasons, trace)
     and @order.nodes.size == nodes.size
     and every event, node in @order.nodes {
       node.machine == nodes[event].machine and node.cause == nodes[event].cause
@@ -68,7 +75,12 @@ fn Causes.of(trace: Trace, assumed: Delivery) -> Causes {
   }
 
   order = Schedule.of(nodes) catch _ { panic("the same causes have been scheduled once already") }
-  Causes { influence: Influence.of(trace, pairing), pairing, order }
+  Causes {
+    reasons: reasons.of(trace, pairing),
+    influence: Influence.of(trace, pairing),
+    pairing,
+    order,
+  }
 }
 
 // Puts the rows in the order of `times`, which is by event. A tie, or a range with no end, can sort

@@ -4,20 +4,15 @@ part proofs/causes, proofs/origins
 
 import ./pools { Delivery, Pool, are_right, is_pooled }
 import ./precedence { Precedence, is_one_machine_in_order, leads_to }
-import ./runs {
-  Run, can_be_explained, has_stray, is_first_stray, is_incomplete, must_arrive, must_precede,
-}
+import ./runs { Run, can_be_explained, must_arrive, must_precede }
 import ./schedule { Deadlock, Node, Schedule, is_timing }
-import ./strays
 import ./trace { Trace }
 
+// Whether a send has a logged receipt. If it has none, reasons.stet says why.
 pub type Fate =
-  | delivered             // in every explanation
-  | uncertain             // in some
-  | lost                  // in none
-  | unconfirmed           // in none, but the receiver's log is incomplete
-  | strayed(first: Size)  // in none, but it has a stray, so a machine may be misnamed
-  | unobserved            // The receiver's log wasn't given.
+  | delivered   // in every explanation
+  | uncertain   // in some
+  | unreceived  // in none
 
 // The sends that a receipt could come from are those at `first..end` in its pool. Many retries
 // could each have many receipts, so they aren't copied out.
@@ -40,7 +35,6 @@ pub spec fn Pairing.is_of(self, trace: Trace) -> Bool {
       if trace.is_receipt(receipt) { @is_paired(receipt) }
     })
     and @has_real_deliveries(trace)
-    and @has_observed_losses(trace)
 }
 
 // The same as `candidates`, but with a value for any event.
@@ -97,22 +91,8 @@ fn Pairing.from_pools(trace: Trace, found: [Pool], delivery: Delivery) -> Pairin
 
   precedence = Precedence.of(Schedule.of(nodes), trace.machines.size)
   var pairing = Pairing { delivery, precedence, pools: found }
-  incomplete = pools.incomplete_senders(trace)
-  first_strays = strays.of(trace, pools.open_receipts(found))
   for event, step in trace.steps {
-    invariant if is_sound { pairing.has_observed_losses(trace) }
-
-    if step.action is :send(message, _) {
-      pairing.fates[event] = if not trace.machines.has(message.to) {
-        :unobserved
-      } else if incomplete.has(message.to) {
-        :unconfirmed
-      } else if first_strays[message] is some(receipt) {
-        :strayed(receipt)
-      } else {
-        :lost
-      }
-    }
+    if step.action is :send(_, _) { pairing.fates[event] = :unreceived }
   }
 
   for index, pool in found {
@@ -123,7 +103,6 @@ fn Pairing.from_pools(trace: Trace, found: [Pool], delivery: Delivery) -> Pairin
     }
 
     invariant if is_sound { pairing.has_real_deliveries(trace) }
-    invariant if is_sound { pairing.has_observed_losses(trace) }
 
     spec before = pairing
     proof if is_sound {
@@ -176,10 +155,6 @@ fn Pairing.pair(edit self, pool_index: Size, pool: Pool) {
         (old @fates).get(send) == :delivered or is_sure_to_arrive(@precedence.order, pool, send)
       }
     }
-  }
-
-  claim every send, fate in @fates {
-    if fate is :lost | :unconfirmed | :strayed(_) | :unobserved { (old @fates).get(send) == fate }
   }
 
   // How many of the sends could have left before each receipt. The rest are consequences of it.
@@ -302,6 +277,9 @@ pub fn Pairing.may_be_unlogged(self, receipt: Size) -> Bool {
 
   @pools[@origin(receipt).pool].sharing is :open(_)
 }
+
+// All the receipts that could come from a send that's in none of the logs.
+pub fn Pairing.open_receipts(self) -> Set<Size> { pools.open_receipts(@pools) }
 
 pub fn Pairing.is_ambiguous(self, receipt: Size) -> Bool {
   @candidates(receipt).size > if @may_be_unlogged(receipt) { 0 } else { 1 }

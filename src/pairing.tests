@@ -1,6 +1,5 @@
 import ./model { Faults, World }
 import ./samples { logs_of }
-import ./trace { Message }
 
 fn paired(texts: [Str], assumed: Delivery = :at_most_once) -> Pairing {
   Pairing.of(logs_of(texts).trace(), assumed)
@@ -14,24 +13,14 @@ test "one send and one receipt are a pair" {
   expect pairing.fate(0) == :delivered and pairing.precedence.precedes(0, 1)
 }
 
-test "a send with no receipt is lost, if we have the receiver's log" {
-  expect paired(["a: send m to b", "b:"]).fate(0) == :lost
-  expect paired(["a: send m to b"]).fate(0) == :unobserved
+test "a send with no receipt is unreceived, whether or not we have the receiver's log" {
+  expect paired(["a: send m to b", "b:"]).fate(0) == :unreceived
+  expect paired(["a: send m to b"]).fate(0) == :unreceived
 }
 
-test "a stray keeps a send from being lost, but isn't paired with it" {
+test "a stray isn't paired with the send" {
   pairing = paired(["a: send m to b", "c: note; recv m from x", "b: recv m from y"])
-  expect pairing.fate(0) == :strayed(2)
   expect pairing.candidates(2).is_empty() and not pairing.precedence.precedes(0, 2)
-  expect paired(["a: send m to b", "b: recv m from c", "c: send m to b attempt=2"]).fate(0)
-    == :strayed(1)
-}
-
-test "other receipts leave a send lost" {
-  expect paired(["a: send m to b", "b: recv n from x"]).fate(0) == :lost
-  expect paired(["a: send m to b; recv m from x", "b:"]).fate(0) == :lost
-  expect paired(["a: send m to b", "b: recv m from a attempt=2"]).fate(0) == :lost
-  expect paired(["a: send m to b", "b: recv m from c", "c: send m to b"]).fate(0) == :lost
 }
 
 test "one receipt of two attempts is ambiguous, and neither is called lost" {
@@ -50,7 +39,7 @@ test "two receipts of two attempts are ambiguous, but both attempts arrived" {
 test "an attempt's number settles it" {
   pairing = paired([twice, "b: recv m from a attempt=2"])
   expect pairing.candidates(2) == [1] and not pairing.is_ambiguous(2)
-  expect pairing.fate(0) == :lost and pairing.fate(1) == :delivered
+  expect pairing.fate(0) == :unreceived and pairing.fate(1) == :delivered
 }
 
 test "a retry that follows the reply can't be what was replied to" {
@@ -71,7 +60,7 @@ test "repeats are allowed when nothing else explains the logs" {
   ])
 
   expect pairing.delivery == :repeatable and pairing.candidates(4) == [0]
-  expect pairing.fate(2) == :lost
+  expect pairing.fate(2) == :unreceived
 }
 
 test "a receipt isn't pinned on the only logged attempt if another is missing" {
@@ -108,15 +97,6 @@ fn expect_same_as_model(trace: Trace, assumed: Delivery) {
     }
 
     match step.action {
-      :send(message, _) if not trace.machines.has(message.to) =>
-        expect pairing.fate(event) == :unobserved
-      :send(message, _)
-        if fate_in(worlds, event) is :lost and model.is_incomplete(trace, message.to) =>
-          expect pairing.fate(event) == :unconfirmed
-      :send(_, _)
-        if fate_in(worlds, event) is :lost
-          and model.first_stray(trace, worlds, event) is some(stray) =>
-            expect pairing.fate(event) == :strayed(stray)
       :send(_, _) => expect pairing.fate(event) == fate_in(worlds, event)
       :receive(_, _) => {
         sources = Set.of(worlds.map(world => world.sources[event])).keys()
@@ -132,7 +112,7 @@ fn expect_same_as_model(trace: Trace, assumed: Delivery) {
 
 fn fate_in(worlds: [World], send: Int) -> Fate {
   count = worlds.count(world => world.delivers(send))
-  if count == 0 { :lost } else if count == worlds.size { :delivered } else { :uncertain }
+  if count == 0 { :unreceived } else if count == worlds.size { :delivered } else { :uncertain }
 }
 
 test "agrees with trying every explanation" (seed: u32, faults: Faults, assumed: Delivery) {
@@ -144,37 +124,4 @@ test "agrees with trying every explanation" (seed: u32, faults: Faults, assumed:
 test "a real run is always explained, with no repeats if it had none" (seed: u64, repeats: Bool) {
   pairing = Pairing.of(model.random_trace(seed, 200, Faults { repeats }), :at_most_once)
   expect repeats or pairing.delivery == :at_most_once
-}
-
-// The trace as it reads once a machine's first `count` lines are rotated into a log of another
-// name, if its sends give their attempts' numbers.
-fn rotated(trace: Trace, machine: Size, count: Size) -> Trace {
-  name = "{trace.machines[machine]}.log"
-  var result = copy trace, moved = 0
-  result.machines.insert(machine, name)
-  for edit step in result.steps {
-    if step.machine == machine and moved < count {
-      moved += 1
-      step.action = match step.action {
-        :send(message, attempt) => :send(Message { ..message, from: name }, attempt)
-        :receive(message, attempt) => :receive(Message { ..message, to: name }, attempt)
-        :note => :note
-      }
-    } else if step.machine >= machine {
-      step.machine += 1
-    }
-  }
-
-  result
-}
-
-test "wherever a log is rotated, nothing that surely arrived is called lost" (seed: u64) {
-  trace = model.random_trace(seed, 16, Faults {})
-  whole = Pairing.of(trace, :at_most_once)
-  for machine in 0..trace.machines.size {
-    for count in 1..=trace.steps.count(step => step.machine == machine) {
-      split = Pairing.of(rotated(trace, machine, count), :at_most_once)
-      for send, fate in whole.fates { expect fate != :delivered or split.fate(send) != :lost }
-    }
-  }
 }

@@ -4,40 +4,29 @@ import ./pools { are_open }
 import ./runs { has_stray, is_first_stray }
 import ./trace { Message, Trace }
 
-// The first stray, if any, of each message that was sent to a machine with a log. `open` has the
-// receipts whose sends may not be logged.
-pub fn of(trace: Trace, open: Set<Size>) -> Map<Message, Size?> {
-  spec is_sound = are_open(open, trace)
-  claim if is_sound { are_first(result, trace) }
-  claim every step in trace.steps {
-    if step.action is :send(message, _) and trace.machines.has(message.to) { result.has(message) }
-  }
+data Receipt { event: Size, message: Message }
 
-  by_name = group_by_name(trace, open)
-  var strays = Map<Message, Size?>()
-  for step in trace.steps {
-    invariant if is_sound { are_first(strays, trace) }
+// The receipts that could be some message's strays, by their messages' names.
+pub type Strays { by_name: Map<Text, List<Receipt>> }
 
-    :send(sent, _) = step.action else continue
-    if strays.has(sent) or not trace.machines.has(sent.to) { continue }
-    receipts = by_name.get(sent.name) else []
-    stray = receipts.first_where(each => each.message != sent and each.message.to != sent.from)
-    strays[sent] = stray?.event
-  }
-
-  strays
-}
-
-spec fn are_first(strays: Map<Message, Size?>, trace: Trace) -> Bool {
-  every message, stray in strays {
-    match stray {
-      some(receipt) => is_first_stray(trace, receipt, message)
-      none => not has_stray(trace, message)
+// `open` has the receipts whose sends may not be logged.
+pub fn Strays.of(trace: Trace, open: Set<Size>) -> Strays {
+  claim every message: Message {
+    if are_open(open, trace) {
+      match result.first(message) {
+        some(receipt) => is_first_stray(trace, receipt, message)
+        none => not has_stray(trace, message)
+      }
     }
   }
+
+  Strays { by_name: group_by_name(trace, open) }
 }
 
-data Receipt { event: Size, message: Message }
+pub fn Strays.first(self, sent: Message) -> Size? {
+  receipts = try @by_name.get(sent.name)
+  receipts.first_where(each => each.message != sent and each.message.to != sent.from)?.event
+}
 
 fn group_by_name(trace: Trace, open: Set<Size>) -> Map<Text, List<Receipt>> {
   claim are_grouped(result, trace, open, trace.steps.size)

@@ -4,6 +4,7 @@ import ./logs { Logs }
 import ./ranges { Range }
 import ./schedule { Deadlock }
 import ./timeline { Timeline }
+import ./trace { Message }
 
 pub type Tone = plain | doubt | loss | unknown
 
@@ -25,9 +26,9 @@ pub data Line {
 pub fn line(history: History, event: Size, timeline: Timeline? = none) -> Line {
   entry = history.logs.events[event].entry
   (deed, verdict): (Text, Verdict?) = match entry.action {
-    :send(message, 1) => ("send {message.name} to {message.to}", fate(history, event))
+    :send(message, 1) => ("send {message.name} to {message.to}", fate(history, event, message))
     :send(message, attempt) =>
-      ("retry {message.name} to {message.to}, attempt {attempt}", fate(history, event))
+      ("retry {message.name} to {message.to}, attempt {attempt}", fate(history, event, message))
     // With no logged send, this is the only line that can give the retry's number.
     :receive(message, some(attempt))
       if attempt > 1 and history.causes.pairing.may_be_unlogged(event) =>
@@ -62,13 +63,15 @@ fn took(transit: Range?) -> Text {
   if range.low == 0 and range.high is none { "" } else { "(took {range.as_duration()})" }
 }
 
-fn fate(history: History, send: Size) -> Verdict? {
+fn fate(history: History, send: Size, message: Message) -> Verdict? {
   match history.causes.pairing.fate(send) {
     :delivered => none
     :uncertain => Verdict { tone: :doubt, text: "maybe lost" }
-    :lost => Verdict { tone: :loss, text: "lost" }
-    :unconfirmed | :strayed(_) => Verdict { tone: :unknown, text: "no receipt logged" }
-    :unobserved => Verdict { tone: :unknown, text: "receiver has no log" }
+    :unreceived => match history.causes.reasons[message] {
+      :no_log => Verdict { tone: :unknown, text: "receiver has no log" }
+      :incomplete_log | :stray(_) => Verdict { tone: :unknown, text: "no receipt logged" }
+      :lost => Verdict { tone: :loss, text: "lost" }
+    }
   }
 }
 

@@ -1,7 +1,7 @@
 // A receipt's candidates have its send in every explanation, and a send's fate is true of them all.
 part of pairing
 
-// A send that some receipt can reach isn't called lost.
+// A send that some receipt can reach isn't called unreceived.
 spec fn Pairing.is_paired(self, receipt: Int) -> Bool {
   @origins.get(receipt) is some(origin)
     and @pools.get(origin.pool) is some(pool)
@@ -52,19 +52,6 @@ spec fn is_sure_to_arrive(order: Schedule, pool: Pool, send: Size) -> Bool {
 spec fn Pairing.has_real_deliveries(self, trace: Trace) -> Bool {
   every send, fate in @fates {
     if fate is :delivered { must_arrive(trace, @delivery, send) }
-  }
-}
-
-spec fn Pairing.has_observed_losses(self, trace: Trace) -> Bool {
-  every send, fate in @fates {
-    if fate is :lost | :unconfirmed | :strayed(_) | :unobserved {
-      send < trace.steps.size
-        and trace.steps[send].action is :send(message, _)
-        and (fate is :unobserved) == not trace.machines.has(message.to)
-        and (fate is :unobserved or (fate is :unconfirmed) == is_incomplete(trace, message.to))
-        and (if fate is :strayed(receipt) { is_first_stray(trace, receipt, message) })
-        and (if fate is :lost { not has_stray(trace, message) })
-    }
   }
 }
 
