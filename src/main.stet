@@ -4,7 +4,8 @@ import io
 import system
 import ./chart
 import ./history { History }
-import ./logs { Log, Logs, Payment, are_well_formed }
+import ./logs { Logs, are_well_formed }
+import ./parsing { Log, Payment }
 import ./report
 import ./timeline { Timeline }
 import ./wording
@@ -35,12 +36,12 @@ Options is cli.Cli {
 type Failure = contradiction(Text) | bad_input(Text) | write_failed(Text)
 
 fn read_log(file: cli.File, edit payment: Payment) -> Log {
-  var reader = logs.Reader.new(file.text())
+  var reader = parsing.Reader.new(file.text())
   io.reader(file.path()).each_line(line => reader.add_line(line, edit payment)) catch e {
     fail Failure.bad_input(match e {
       io.Error(error) => "{error}"
-      logs.Problem(:bad_line(line, mistake)) => "{file.text()}:{line}: {mistake.message}"
-      logs.Problem(:second_payment(line, first, second)) =>
+      parsing.Problem(:bad_line(line, mistake)) => "{file.text()}:{line}: {mistake.message}"
+      parsing.Problem(:second_payment(line, first, second)) =>
         "{file.text()}:{line}: the logs have payments {first} and {second}, so give --payment"
     })
   }
@@ -88,7 +89,7 @@ fn begins_like_log(path: Path) -> Bool {
   if io.stat(path)?.kind != :file { return false }
   var reader = io.reader(path)
   while reader.read_line() is some(line) {
-    if logs.begins_log(line) is some(answer) { return answer }
+    if parsing.begins_log(line) is some(answer) { return answer }
   }
 
   false

@@ -2,7 +2,8 @@
 import random
 import time
 import ./history { History }
-import ./logs { Entry, Event, Log, Logs, Payment }
+import ./logs { Event, Logs }
+import ./parsing { Entry, Log, Payment, Reader }
 import ./trace { Trace }
 
 // Reads logs that are written as "bank: send pay to switch; note timed out", with no times.
@@ -10,7 +11,7 @@ pub fn logs_of(texts: [Str]) -> Logs {
   var payment = Payment.unknown, each_log = List<Log>()
   for text in texts {
     (machine, some(lines)) = text.cut(':') else panic("a sample begins with its machine")
-    var reader = logs.Reader.new(machine)
+    var reader = Reader.new(machine)
     for line in lines.split(';') {
       if not line.is_blank() {
         reader.add_line("2027-01-08T09:00:00Z P1 {line}", edit payment)
@@ -47,7 +48,7 @@ pub fn written_and_read(trace: Trace, clock_seed: u64) -> Logs {
 
 // Writes each machine's log with these stamps, which are by event, and reads them all back.
 pub fn stamped(trace: Trace, stamps: [Text]) -> Logs {
-  var payment = Payment.unknown, readers = trace.machines.map(machine => logs.Reader.new(machine))
+  var payment = Payment.unknown, readers = trace.machines.map(machine => Reader.new(machine))
   for event, step in trace.steps {
     deed: Text = match step.action {
       :send(message, attempt) => "send {message.name} to {message.to} attempt={attempt}"
