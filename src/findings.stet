@@ -123,7 +123,7 @@ fn about_clocks(history: History) -> List<Finding> {
   for effect, node in nodes {
     for direct in [schedule.previous(nodes, effect), node.cause] {
       cause = direct else continue
-      amount = logs.time(cause) - logs.time(effect)
+      amount = logs.gap_between(effect, cause).whole_micros()
       machines = (nodes[cause].machine, node.machine)
       if amount > (worst.get(machines)?.amount else 0s) {
         worst[machines] = Inversion { cause, effect, amount }

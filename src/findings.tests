@@ -1,8 +1,7 @@
-import time
 import ./logs { Logs }
 import ./model { Faults }
 import ./ranges { Range }
-import ./samples { history_of, logs_of, numbers_in, written_and_read }
+import ./samples { history_of, logs_of, numbers_in, stamped_at, written_and_read }
 import ./timing_model
 
 fn texts_of(logs: Logs) -> List<Text> {
@@ -61,12 +60,8 @@ test "a message isn't said to be sent once when its numbers show retries" {
 }
 
 test "reports the worst disagreement of two clocks, and a clock that went back" {
-  var logs = logs_of(["a: send m to b; send n to b", "b: recv m from a; recv n from a; note"])
-  for event, seconds in [10, 20, 9, 15, 12] {
-    logs.events[event].entry.time = time.Timestamp.of(Moment.from_seconds(seconds))
-  }
-
-  expect texts_of(logs) == [
+  trace = logs_of(["a: send m to b; send n to b", "b: recv m from a; recv n from a; note"]).trace()
+  expect texts_of(stamped_at(trace, [10, 20, 9, 15, 12])) == [
     "Clocks disagree: b:2 happened after a:2, but is stamped 5s earlier.",
     "A clock went back: b:3 happened after b:2, but is stamped 3s earlier.",
   ]
@@ -165,7 +160,7 @@ test "a clock is blamed only for an order that every explanation has" (seed: u32
       effect = logs.find(front.cut_last(' ').1 else front) else panic("it names an event")
       cause = logs.find(back.cut(',').0) else panic("it names an event")
       expect worlds.all(world => world.leads(cause, effect))
-        and logs.time(effect) < logs.time(cause)
+        and logs.gap_between(cause, effect).whole_micros() < 0s
     }
   }
 }

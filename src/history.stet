@@ -113,9 +113,3 @@ pub fn History.attempt(self, send: Size) -> Attempt {
   :send(_, attempt) = @action(send) else panic("only a send is sure to have one")
   attempt
 }
-
-// The time since the machine's previous event, by its own clock, which may have been set back.
-pub fn History.gap(self, event: Size) -> Duration? {
-  before = try schedule.previous(@causes.order.nodes, event)
-  @logs.time(event) - @logs.time(before)
-}

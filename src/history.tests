@@ -1,7 +1,6 @@
-import time
 import ./model { Faults }
 import ./picture { Picture }
-import ./samples { history_of, logs_of, written_and_read }
+import ./samples { history_of, logs_of, stamped_at, written_and_read }
 import ./schedule { Deadlock }
 import ./timeline { Timeline }
 
@@ -20,11 +19,7 @@ test "a missing attempt doesn't excuse a reply that comes before the first attem
 
 test "setting the clocks at random changes no cause" (seed: u64, faults: Faults, times: [u32; 20]) {
   history = history_of(model.random_trace(seed, 20, faults)) else return
-  var logs = copy history.logs
-  for index in 0..logs.events.size {
-    logs.events[index].entry.time = time.Timestamp.of(Moment.from_seconds(times[index]))
-  }
-
+  logs = stamped_at(history.logs.trace(), times.map(time => Int(time)))
   expect History.of(logs, :at_most_once).causes == history.causes
 }
 
@@ -57,11 +52,7 @@ test "logs with other clocks give the same picture or refusal" (
 
 // The labels of the rows by time, from the top. `seconds` has each event's stamp.
 fn labels_by_time(texts: [Str], seconds: [Int], zero: Str) -> Text {
-  var logs = logs_of(texts)
-  for index, edit event in logs.events {
-    event.entry.time = time.Timestamp.of(Moment.from_seconds(seconds[index]))
-  }
-
+  logs = stamped_at(logs_of(texts).trace(), seconds)
   history = History.of(logs, :at_most_once)
   timeline = Timeline.of(history, logs.find(zero) else panic("zero is an event"))
   sorted = history.sorted_by_time(timeline.times)

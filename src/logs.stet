@@ -1,13 +1,19 @@
 // Joins the machines' logs into one list of the payment's events.
 import ./parsing { Entry, Log, Payment }
 import ./ranges { Nanos }
+import ./stamps { Gap, LeapSecond }
 import ./trace { Step, Trace, can_follow }
 
 pub data Event { machine: Size, entry: Entry }
 
 // The events are numbered as the trace's steps are. `leap_seconds` has those that any of their
-// stamps fall in, in order, each as the Unix time at which it ends.
-pub data Logs { payment: Text, machines: List<Text>, events: List<Event>, leap_seconds: List<Int> }
+// stamps fall in, in order.
+pub type Logs {
+  pub readonly payment: Text,
+  pub readonly machines: List<Text>,
+  pub readonly events: List<Event>,
+  leap_seconds: List<LeapSecond>,
+}
 
 pub type Mismatch = repeated_machine(Text) | no_such_payment(Text) | no_events
 
@@ -60,13 +66,8 @@ pub fn combine(logs: [Log], payment: Payment) -> Logs {
   }
 }
 
-fn leap_seconds_of(events: [Event]) -> List<Int> {
-  var ends = Set<Int>()
-  for event in events {
-    if event.entry.is_in_leap_second() { ends.add(event.entry.time.to_parts().0) }
-  }
-
-  ends.keys().sorted()
+fn leap_seconds_of(events: [Event]) -> List<LeapSecond> {
+  Set.of(events.filter_map(event => event.entry.stamp.leap_second())).keys().sorted()
 }
 
 pub spec fn Logs.has_trace(self, trace: Trace) -> Bool {
@@ -91,23 +92,17 @@ pub fn Logs.label(self, event: Size) -> Text {
   "{@machines[@events[event].machine]}:{@events[event].entry.line}"
 }
 
-// The event's stamp, plus the leap seconds before it, so that two can be subtracted.
-pub fn Logs.time(self, event: Size) -> Moment {
-  @events[event].entry.time.moment() + 1s * @leap_seconds_before(event)
+// The event's time by its own machine's clock. Every clock counts the same leap seconds.
+pub fn Logs.nanos(self, event: Size) -> Nanos { @events[event].entry.stamp.nanos(@leap_seconds) }
+
+pub fn Logs.gap_between(self, from: Size, to: Size) -> Gap {
+  Gap { from: @nanos(from), to: @nanos(to) }
 }
 
-// The same to the stamp's last digit, counted from 1970.
-pub fn Logs.nanos(self, event: Size) -> Nanos {
-  (seconds, nanos) = @events[event].entry.time.to_parts()
-  (i128(seconds) + @leap_seconds_before(event)) * ranges.second + nanos
-}
-
-fn Logs.leap_seconds_before(self, event: Size) -> Size {
-  entry = @events[event].entry
-  (seconds, _) = entry.time.to_parts()
-  @leap_seconds.partition_point(
-    end => end < seconds or (end == seconds and not entry.is_in_leap_second())
-  )
+// The time since the machine's previous event, by its own clock, which may have been set back.
+pub fn Logs.gap_before(self, event: Size) -> Gap? {
+  if event == 0 or @events[event - 1].machine != @events[event].machine { return none }
+  @gap_between(event - 1, event)
 }
 
 // Finds an event by its label.

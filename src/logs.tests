@@ -15,5 +15,5 @@ test "just the leap seconds that the payment's stamps fall in count, once each" 
   whole = (550 * 86_400 + 3) * ranges.second
   expect List.filled_by(5, event => Int(logs.nanos(event) - logs.nanos(0)))
     == [0, whole - 1, ranges.second, ranges.second, whole]
-  expect logs.time(4) - logs.time(0) == 24h * 550 + 3s
+  expect logs.gap_between(0, 4).whole_micros() == 24h * 550 + 3s
 }

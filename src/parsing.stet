@@ -1,15 +1,9 @@
 // Reads one machine's log, keeping the lines about one payment. README.md describes the format.
 import scan
-import time
+import ./stamps { Stamp }
 import ./trace { Action, Attempt, Message }
 
-// `stamp` is `time` as the log spelled it.
-pub data Entry { line: Int, time: time.Timestamp, stamp: Text, action: Action, remark: Text }
-
-// A Timestamp can't say, since it reads a leap second as the second that follows it.
-pub fn Entry.is_in_leap_second(self) -> Bool {
-  @stamp.slice("2016-12-31T23:59:".size, "2016-12-31T23:59:60".size) == "60"
-}
+pub data Entry { line: Int, stamp: Stamp, action: Action, remark: Text }
 
 pub type Log { pub readonly machine: Text, pub readonly entries: List<Entry> }
   claim every entry in @entries { entry.action.is_by(@machine) }
@@ -83,16 +77,16 @@ fn Reader.parse(edit self, bytes: [u8], edit payment: Payment) {
   // Events that follow a bare carriage return would otherwise pass for a remark or a comment.
   if words.rest.has('\r') { fail Mistake.carriage_return }
 
-  stamp = words.opening() else return
+  first_word = words.opening() else return
   had_begun = replace(edit @has_begun, true)
-  if stamp == "machine" {
+  if first_word == "machine" {
     name = words.next() else fail Mistake.bad_name
     if had_begun or not words.rest.is_empty() { fail Mistake.bad_name }
     @log.machine = name
     return
   }
 
-  time = time.Timestamp.parse(stamp) catch _ { fail Mistake.bad_time }
+  stamp = stamps.parse(first_word) else fail Mistake.bad_time
   id = words.next() else fail Mistake.bad_verb
   written = parse_action(edit words, @log.machine)
   if not payment.admits(id, @line) { return }
@@ -103,7 +97,7 @@ fn Reader.parse(edit self, bytes: [u8], edit payment: Payment) {
     :note => :note
   }
 
-  @log.entries.push(Entry { line: @line, time, stamp, action, remark: words.rest })
+  @log.entries.push(Entry { line: @line, stamp: stamp.to_owned(), action, remark: words.rest })
 }
 
 // Whether a file that begins with this line begins like a log, even a damaged one. Returns none for
@@ -112,7 +106,7 @@ pub fn begins_log(line: [u8]) -> Bool? {
   text = line.utf8_lossy()
   var words = Words { rest: text.trim() }
   word = try words.opening()
-  word == "machine" or time.parse(word) is not none
+  word == "machine" or stamps.parse(word) is not none
 }
 
 // A send that gives no number is the attempt after the last one.

@@ -6,6 +6,7 @@ pub type Nanos = i128
 
 pub const second = 1_000_000_000
 const millisecond = 1_000_000
+pub const microsecond = 1000
 
 // An end that's none is unbounded.
 pub data Range { low: Nanos? = none, high: Nanos? = none }

@@ -1,9 +1,8 @@
 // Builds logs for the tests.
 import random
-import time
 import ./history { History }
-import ./logs { Event, Logs }
-import ./parsing { Entry, Log, Payment, Reader }
+import ./logs { Logs }
+import ./parsing { Log, Payment, Reader }
 import ./trace { Trace }
 
 // Reads logs that are written as "bank: send pay to switch; note timed out", with no times.
@@ -26,14 +25,7 @@ pub fn logs_of(texts: [Str]) -> Logs {
 
 // Returns none if the trace contradicts itself.
 pub fn history_of(trace: Trace) -> History? {
-  time = time.Timestamp.of(Moment.epoch())
-  events = List.filled_by(trace.steps.size, index => {
-    step = trace.steps[index]
-    entry = Entry { line: index + 1, time, stamp: "{time}", action: step.action, remark: "" }
-    Event { machine: step.machine, entry }
-  })
-
-  logs = Logs { payment: "P1", machines: trace.machines, events, leap_seconds: [] }
+  logs = stamped_at(trace, trace.steps.map(_ => 0))
   History.of(logs, :at_most_once) catch _ { return none }
 }
 
@@ -43,12 +35,17 @@ pub fn written_and_read(trace: Trace, clock_seed: u64) -> Logs {
 
   // Half of the stamps are within a few seconds of each other, so that some tie.
   seconds = trace.steps.map(_ => rng.below(if rng.below(2) == 0 { 3 } else { 200_000_000_000 }))
+  stamped_at(trace, seconds)
+}
+
+// The same with these stamps, which are by event, in seconds from 1970.
+pub fn stamped_at(trace: Trace, seconds: [Int]) -> Logs {
   stamped(trace, seconds.map(count => "{Moment.from_seconds(count)}"))
 }
 
 // Writes each machine's log with these stamps, which are by event, and reads them all back.
 pub fn stamped(trace: Trace, stamps: [Text]) -> Logs {
-  var payment = Payment.unknown, readers = trace.machines.map(machine => Reader.new(machine))
+  var payment = Payment.found("P1"), readers = trace.machines.map(machine => Reader.new(machine))
   for event, step in trace.steps {
     deed: Text = match step.action {
       :send(message, attempt) => "send {message.name} to {message.to} attempt={attempt}"
@@ -61,7 +58,9 @@ pub fn stamped(trace: Trace, stamps: [Text]) -> Logs {
     readers[step.machine].add_line("{stamps[event]} P1 {deed}", edit payment)
   }
 
-  logs.combine(readers.map(reader => reader.finish()), payment)
+  combined = logs.combine(readers.map(reader => reader.finish()), payment)
+  expect combined.trace() == trace
+  combined
 }
 
 // The numbers in a phrase such as "attempt 1, 2 or 4".

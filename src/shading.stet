@@ -44,7 +44,7 @@ pub fn draw(history: History, layout: Layout, lines: [Line], right: Int, selecte
 
 fn tooltip(history: History, lines: [Line], event: Size) -> Text {
   line = lines[event]
-  parts = [line.label, history.logs.events[event].entry.stamp, line.deed, line.remark]
+  parts = [line.label, history.logs.events[event].entry.stamp.text, line.deed, line.remark]
   parts.filter(part => not part.is_empty()).join("\n")
 }
 

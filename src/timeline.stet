@@ -4,7 +4,6 @@ import ./history { History }
 import ./logs { Logs }
 import ./pairing { Pairing }
 import ./ranges { Nanos, Range }
-import ./schedule { previous }
 import ./timings { Timings, Trip, fits, hold }
 import ./trace { Trace }
 
@@ -63,7 +62,7 @@ pub fn Timeline.of(history: History, zero: Size) -> Timeline {
     }
   }
 
-  Timeline.from_gaps(history.logs.trace(), history.causes.pairing, exact_gaps(history), zero)
+  Timeline.from_gaps(history.logs.trace(), history.causes.pairing, exact_gaps(history.logs), zero)
 }
 
 // Logs that differ only in what each clock was set to have the same timeline, and the same rows by
@@ -87,18 +86,14 @@ pub proof fn settings_change_nothing(first: History, second: History, shifts: [N
     sorted.causes.order.rows == other_sorted.causes.order.rows
   }
 
-  if exact_gaps(first) returns gaps and exact_gaps(second) returns others {
+  if exact_gaps(first.logs) returns gaps and exact_gaps(second.logs) returns others {
     prove every event, gap in gaps { gap == others[event] }
   }
 }
 
-// Each event's stamp less the one before it on its machine, or 0 if it's the first.
-fn exact_gaps(history: History) -> List<Nanos> {
-  (logs, nodes) = (history.logs, history.causes.order.nodes)
-  List.filled_by(
-    nodes.size,
-    event => logs.nanos(event) - logs.nanos(previous(nodes, event) else event),
-  )
+// The gap before each event, or 0 if it's the first on its machine.
+fn exact_gaps(logs: Logs) -> List<Nanos> {
+  List.filled_by(logs.events.size, event => logs.gap_before(event)?.nanos() else 0)
 }
 
 // This sees no stamps, so it can't matter what any clock was set to.

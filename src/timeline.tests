@@ -1,4 +1,5 @@
 import ./model { Faults }
+import ./schedule { Schedule }
 import ./timing_model { Spread, TimedRun, random_run, sorted_plainly }
 
 // Tries ten random runs, each with one of its events as zero.
@@ -33,7 +34,7 @@ test "the clocks that are used, and each event's time, are the model's" (
   })
 }
 
-fn order_by_time(run: TimedRun, zero: Size) -> schedule.Schedule {
+fn order_by_time(run: TimedRun, zero: Size) -> Schedule {
   history = run.history()
   history.sorted_by_time(Timeline.of(history, zero).times).causes.order
 }

@@ -5,7 +5,7 @@ import time
 import ./history { History }
 import ./model { Faults, World }
 import ./ranges { Range }
-import ./samples { history_of }
+import ./samples { stamped }
 import ./trace { Trace }
 
 // `most[a][b]` is the greatest that b's time less a's is in any timing.
@@ -63,11 +63,7 @@ pub fn random_run(seed: u64, faults: Faults, jumps: Bool) -> TimedRun? {
 pub fn TimedRun.machine(self, event: Size) -> Size { @trace.steps[event].machine }
 
 pub fn TimedRun.history(self) -> History {
-  var logs = copy (history_of(@trace) else panic("a run explains its trace")).logs
-  for event, stamp in @stamps {
-    logs.events[event].entry.time = time.Timestamp.from_nanos(stamp)
-  }
-
+  logs = stamped(@trace, @stamps.map(stamp => "{time.Timestamp.from_nanos(stamp)}"))
   History.of(logs, :at_most_once)
 }
 

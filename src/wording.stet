@@ -37,17 +37,16 @@ pub fn line(history: History, event: Size, timeline: Timeline? = none) -> Line {
     :note => ("", none)
   }
 
-  gap = match history.gap(event) {
+  gap = match history.logs.gap_before(event)?.whole_micros() {
     some(time) => if time < 0s { "{time}" } else { "+{time}" }
     none => ""
   }
 
-  clock = entry.stamp["2027-01-08T".size..]
   time = timeline?.times[event].as_time()
   transit = took(timeline?.transits[event])
   Line {
     label: history.logs.label(event),
-    clock,
+    clock: entry.stamp.time_of_day(),
     gap,
     time,
     deed,
