@@ -74,7 +74,10 @@ fn Causes.of(trace: Trace, assumed: Delivery) -> Causes {
     if step.action is :receive(_, _) { nodes[event].preferred = pairing.candidates(event).last() }
   }
 
-  order = Schedule.of(nodes) catch _ { panic("the same causes have been scheduled once already") }
+  order = Schedule.by_cause(nodes) catch _ {
+    panic("the same causes have been scheduled once already")
+  }
+
   Causes {
     reasons: reasons.of(trace, pairing),
     influence: Influence.of(trace, pairing),
@@ -100,7 +103,7 @@ pub fn History.sorted_by_time(take self, times: [Range]) -> History {
     }
   }
 
-  order = Schedule.of(@causes.order.nodes, times.map(time => time.rank())) catch _ {
+  order = Schedule.by_time(@causes.order.nodes, times.map(time => time.rank())) catch _ {
     panic("the same causes have been scheduled once already")
   }
 

@@ -89,7 +89,7 @@ fn Pairing.from_pools(trace: Trace, found: [Pool], delivery: Delivery) -> Pairin
     circle_has_no_run(trace, delivery, found, nodes, deadlock)
   }
 
-  precedence = Precedence.of(Schedule.of(nodes), trace.machines.size)
+  precedence = Precedence.of(Schedule.by_cause(nodes), trace.machines.size)
   var pairing = Pairing { delivery, precedence, pools: found }
   for event, step in trace.steps {
     if step.action is :send(_, _) { pairing.fates[event] = :unreceived }

@@ -9,7 +9,7 @@ fn relay() -> Precedence {
     Node { machine: 2, cause: 3 },
   ]
 
-  Precedence.of(Schedule.of(nodes), 4)
+  Precedence.of(Schedule.by_cause(nodes), 4)
 }
 
 test "a cause reaches through a machine in between" {

@@ -56,15 +56,17 @@ spec fn twice_middle(range: Range) -> Int? {
   low + (range.high else low)
 }
 
-// Where a range sorts: whether it's unknown, and then twice its middle or its only end. Halving
-// could lose half a nanosecond.
-pub type Rank = (Bool, Nanos)
+// Where a range sorts. A range with one end has that as its middle. The middle is doubled, since
+// halving could lose half a nanosecond.
+pub type Rank { is_unknown: Bool = false, twice_middle: Nanos = 0 }
+
+pub Rank is Equal, Ordered
 
 pub fn Range.rank(self) -> Rank {
   match (@low, @high) {
-    (some(low), some(high)) => (false, low + high)
-    (some(end), none) | (none, some(end)) => (false, 2 * end)
-    (none, none) => (true, 0)
+    (some(low), some(high)) => Rank { twice_middle: low + high }
+    (some(end), none) | (none, some(end)) => Rank { twice_middle: 2 * end }
+    (none, none) => Rank { is_unknown: true }
   }
 }
 

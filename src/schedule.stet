@@ -25,8 +25,12 @@ pub spec fn waits_for(nodes: [Node], receipt: Size, other: Size) -> Bool {
     and nodes[other].machine == nodes[send].machine
 }
 
+// What decides between events that are both ready to go next.
+pub type Ordering = by_cause | by_time
+
 // `rows` has each event's position in the order, and `events` has the event at each position.
 pub type Schedule {
+  pub readonly ordering: Ordering,
   pub readonly nodes: List<Node>,
   pub readonly rows: List<Size>,
   pub readonly events: List<Size>,
@@ -86,83 +90,147 @@ spec fn outranks(ranks: [Rank], first: Int, second: Int) -> Bool {
     and (rank < other or (rank == other and first < second))
 }
 
-// Of the events that wait for nothing more, the one with the lowest rank goes next, or the first of
-// those that tie. With no `ranks`, it's the one that makes the chart easiest to read.
-pub fn Schedule.of(take nodes: List<Node>, ranks: [Rank]? = none) -> Schedule {
-  require nodes.map(node => node.machine).is_sorted()
+// Of the events that are ready, the one that makes the chart easiest to read goes next.
+pub fn Schedule.by_cause(take nodes: List<Node>) -> Schedule {
   claim if succeeds { result.nodes == old nodes }
-  claim if succeeds and ranks is some(by_event) and by_event.size == result.nodes.size {
-    result.follows(by_event)
-  }
-
   claim if fails deadlock { deadlock.is_circle_of(old nodes) }
 
-  var rows: List<Size?> = List.filled(nodes.size, none), events = List<Size>()
+  var draft = Draft.of(nodes)
+  while not draft.is_finished() {
+    next = draft.clearest_next() else fail draft.deadlock()
+    draft.place(next)
+  }
 
-  // Each machine's next event. A machine that has finished has none here.
+  draft.finish(:by_cause)
+}
+
+// Of the events that are ready, the one with the lowest rank goes next, or the first of those that
+// tie. `ranks` is by event.
+pub fn Schedule.by_time(take nodes: List<Node>, ranks: [Rank]) -> Schedule {
+  claim if succeeds { result.nodes == old nodes }
+  claim if succeeds and ranks.size == result.nodes.size { result.follows(ranks) }
+  claim if fails deadlock { deadlock.is_circle_of(old nodes) }
+
+  var draft = Draft.of(nodes)
+  while not draft.is_finished() {
+    invariant if ranks.size == draft.nodes.size { draft.follows(ranks) }
+
+    next = draft.ready().min_by(event => (ranks[event], event)) else fail draft.deadlock()
+    draft.place(next)
+  }
+
+  draft.finish(:by_time)
+}
+
+// A schedule that's being filled in from the top. `heads` has the next event of each machine that
+// hasn't finished.
+type Draft { nodes: List<Node>, rows: List<Size?>, events: List<Size>, heads: List<Size> }
+  claim @rows.size == @nodes.size, is_grouped(@nodes)
+  claim every row, event in @events { event < @rows.size and @rows[event] == row }
+  claim every event, place in @rows {
+    if place is some(row) { row < @events.size and @events[row] == event }
+  }
+
+  claim every later in 0..@nodes.size {
+    every earlier in 0..later {
+      if @nodes[earlier].machine == @nodes[later].machine and @rows[later] is some(row) {
+        is_above(@rows, earlier, row)
+      }
+    }
+  }
+
+  claim every receipt, node in @nodes {
+    if node.cause is some(send) and @rows[receipt] is some(row) { is_above(@rows, send, row) }
+  }
+
+  claim every head in @heads { is_head(@nodes, @rows, head) }
+  claim every event in 0..@nodes.size {
+    if is_head(@nodes, @rows, event) { @heads.has(event) }
+  }
+
+fn Draft.of(take nodes: List<Node>) -> Draft {
+  require nodes.map(node => node.machine).is_sorted()
+
   var heads = List<Size>()
   for event in 0..nodes.size {
     if previous(nodes, event) is none { heads.push(event) }
   }
 
-  // The same nodes, but with every preference made binding.
-  strict = nodes.map(node => Node { machine: node.machine, cause: node.preferred else node.cause })
+  Draft { rows: List.filled(nodes.size, none), nodes, events: [], heads }
+}
 
-  while events.size < nodes.size {
-    invariant every row, event in events { event < rows.size and rows[event] == row }
-    invariant every event, place in rows {
-      if place is some(row) { row < events.size and events[row] == event }
-    }
+fn Draft.is_finished(self) -> Bool { @events.size == @nodes.size }
 
-    invariant every later in 0..nodes.size {
-      every earlier in 0..later {
-        if nodes[earlier].machine == nodes[later].machine and rows[later] is some(row) {
-          is_above(rows, earlier, row)
-        }
-      }
-    }
+// The events that wait for nothing more.
+fn Draft.ready(self) -> List<Size> {
+  @heads.filter(event => not is_waiting(@rows, @nodes[event].cause))
+}
 
-    invariant every receipt, node in nodes {
-      if node.cause is some(send) and rows[receipt] is some(row) { is_above(rows, send, row) }
-    }
+// Gives the event the next row.
+fn Draft.place(edit self, next: Size) {
+  proved require @heads.has(next)
+  proved require if @nodes[next].cause is some(send) { is_above(@rows, send, @events.size) }
 
-    invariant every head in heads {
-      head < nodes.size and rows[head] is none and not is_waiting(rows, previous(nodes, head))
-    }
+  @rows[next] = @events.size
+  @events.push(next)
+  @heads.retain(event => event != next)
+  if next + 1 < @nodes.size and previous(@nodes, next + 1) is not none { @heads.push(next + 1) }
+}
 
-    invariant every event in 0..nodes.size {
-      if rows[event] is none and not is_waiting(rows, previous(nodes, event)) { heads.has(event) }
-    }
+fn Draft.finish(take self, ordering: Ordering) -> Schedule {
+  proved require @is_finished()
 
-    invariant if ranks is some(by_event) and by_event.size == nodes.size {
-      every upper, place in rows {
-        every lower in 0..nodes.size {
-          if place is some(row) and was_passed_over(nodes, rows, lower, row) {
-            outranks(by_event, upper, lower)
-          }
-        }
-      }
-    }
+  rows = @rows.map(row => row else panic("every event has a row"))
+  Schedule { ordering, nodes: @nodes, rows, events: @events }
+}
 
-    ready = heads.filter(event => is_ready(nodes, rows, event))
-    chosen: Size? = if ranks is some(by_event) {
-      ready.min_by(event => (by_event[event], event))
-    } else {
-      // If they'd all rather wait, some are in a circle. One of those gives way, so the rest
-      // needn't.
-      is_stalled = ready.all(event => is_waiting(rows, nodes[event].preferred))
-      circle: List<Size> = if is_stalled { find_deadlock(strict, heads).receipts } else { [] }
-      ready.min_by(event => (not circle.has(event), urgency(nodes, rows, event, events.last())))
-    }
+// Why no event is ready.
+fn Draft.deadlock(self) -> Deadlock { find_circle(@nodes, @heads, node => node.cause) }
 
-    next = chosen else fail find_deadlock(nodes, heads)
-    rows[next] = events.size
-    events.push(next)
-    heads.retain(event => event != next)
-    if next + 1 < nodes.size and previous(nodes, next + 1) is not none { heads.push(next + 1) }
+// Returns none if no event is ready.
+fn Draft.clearest_next(self) -> Size? {
+  claim if result is some(next) { @ready().has(next) } else { @ready().is_empty() }
+
+  ready = @ready()
+  if ready.is_empty() { return none }
+
+  // If they'd all rather wait, some are in a circle. One of those gives way, so the rest needn't.
+  circle: List<Size> = if ready.all(event => is_waiting(@rows, @nodes[event].preferred)) {
+    find_circle(@nodes, @heads, node => node.preferred else node.cause).receipts
+  } else {
+    []
   }
 
-  Schedule { nodes, rows: rows.map(row => row else panic("every event has a row")), events }
+  ready.min_by(event => (not circle.has(event), @urgency(event)))
+}
+
+// The ready event with the lowest key goes next. This only affects how easily the chart reads: it
+// follows a message to its receipt, and otherwise stays with the machine that it's on.
+fn Draft.urgency(self, event: Size) -> (Bool, Bool, Bool, Size) {
+  node = @nodes[event]
+  changes_machine = previous(@nodes, event) != @events.last()
+  (is_waiting(@rows, node.preferred), node.cause is none, changes_machine, event)
+}
+
+// The same as Schedule.follows, for the rows so far.
+spec fn Draft.follows(self, ranks: [Rank]) -> Bool {
+  every upper, place in @rows {
+    every lower in 0..@nodes.size {
+      if place is some(row) and was_passed_over(@nodes, @rows, lower, row) {
+        outranks(ranks, upper, lower)
+      }
+    }
+  }
+}
+
+// Whether the event is the first on its machine that has no row.
+spec fn is_head(nodes: [Node], rows: [Size?], event: Int) -> Bool {
+  0 <= event < nodes.size
+    and rows.size == nodes.size
+    and rows[event] is none
+    and if event > 0 and nodes[event - 1].machine == nodes[event].machine {
+      rows[event - 1] is not none
+    }
 }
 
 spec fn is_above(rows: [Size?], event: Int, row: Int) -> Bool {
@@ -179,36 +247,26 @@ spec fn was_passed_over(nodes: [Node], rows: [Size?], event: Int, row: Int) -> B
     and (if nodes[event].cause is some(send) { is_above(rows, send, row) })
 }
 
-fn is_ready(nodes: [Node], rows: [Size?], event: Size) -> Bool {
-  rows[event] is none
-    and not is_waiting(rows, previous(nodes, event))
-    and not is_waiting(rows, nodes[event].cause)
-}
-
 fn is_waiting(rows: [Size?], event: Size?) -> Bool { event is some(other) and rows[other] is none }
 
-// The ready event with the lowest key goes next. This only affects how easily the chart reads: it
-// follows a message to its receipt, and otherwise stays with the machine that it's on.
-fn urgency(nodes: [Node], rows: [Size?], event: Size, last: Size?) -> (Bool, Bool, Bool, Size) {
-  node = nodes[event]
-  (is_waiting(rows, node.preferred), node.cause is none, previous(nodes, event) != last, event)
-}
-
-// Every head is a receipt that waits for another machine, so following them has to come back round.
-fn find_deadlock(nodes: [Node], heads: [Size]) -> Deadlock {
-  claim if are_stuck(nodes, heads) { result.is_circle_of(nodes) }
+// Every head is a receipt whose `awaited` send is on another machine, and has no row yet. So
+// following them has to come back round.
+fn find_circle(nodes: [Node], heads: [Size], awaited: fn(Node) -> Size?) -> Deadlock {
+  spec is_deadlocked = are_stuck(nodes, heads)
+    and every node in nodes { awaited(node) == node.cause }
+  claim if is_deadlocked { result.is_circle_of(nodes) }
 
   var path = List<Size>(), receipt = heads.min() else panic("an event is left")
   loop {
     invariant heads.has(receipt)
-    invariant if are_stuck(nodes, heads) {
+    invariant if is_deadlocked {
       (path.size == 0 or waits_for(nodes, path[path.size - 1], receipt))
         and every index in 1..path.size { waits_for(nodes, path[index - 1], path[index]) }
     }
 
     if path.find(receipt) is some(start) { return Deadlock { receipts: path[start..] } }
     path.push(receipt)
-    send = nodes[receipt].cause else panic("only a receipt can be stuck")
+    send = awaited(nodes[receipt]) else panic("only a receipt can be stuck")
     receipt = heads.first_where(head => nodes[head].machine == nodes[send].machine)
       else panic("the sender hasn't finished")
   }

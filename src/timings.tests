@@ -10,7 +10,7 @@ fn round_trip(work: Nanos, is_steady: [Bool]) -> Timings? {
     Node { machine: 2 },
   ]
 
-  Timings.of(Schedule.of(nodes), [0, 10, 0, work, 0], is_steady)
+  Timings.of(Schedule.by_cause(nodes), [0, 10, 0, work, 0], is_steady)
 }
 
 fn within(low: Nanos, high: Nanos) -> Range { Range { low, high } }
@@ -38,7 +38,7 @@ test "a chain that follows every clock in turn is followed to its end" {
   }
 
   is_steady = List.filled_by(count, machine => 0 < machine < count - 1)
-  timings = Timings.of(Schedule.of(nodes), List.filled(2 * count, i128(1)), is_steady)
+  timings = Timings.of(Schedule.by_cause(nodes), List.filled(2 * count, i128(1)), is_steady)
     else panic("nothing comes back round")
   expect timings.since(1)[2 * count - 2] == Range { high: count - 2 }
   expect timings.since(2 * count - 2)[1] == Range { low: 2 - count }
