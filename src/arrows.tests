@@ -47,7 +47,7 @@ test "every send and receipt is drawn, and a solid arrow is a sure one" (
   history = history_of(model.random_trace(seed, 40, faults)) else return
   arrows = all(history)
   ends = stubs(history, arrows)
-  for event in history.causes.order.events {
+  for event in history.display.events {
     is_drawn = arrows.any(arrow => arrow.send == event or arrow.receipt == event)
       or ends.any(((end, _)) => end == event)
     expect is_drawn == (history.action(event) is not :note)
@@ -66,7 +66,7 @@ fn upstream(history: History, event: Size) -> Set<Size> {
   while pending.pop() is some(next) {
     if not found.add(next) { continue }
     if next > 0 and events[next - 1].machine == events[next].machine { pending.push(next - 1) }
-    if history.causes.order.nodes[next].cause is some(send) { pending.push(send) }
+    if history.causes.nodes()[next].cause is some(send) { pending.push(send) }
     if history.action(next) is :receive(_, _) {
       pending.extend(history.causes.pairing.candidates(next))
     }
@@ -81,8 +81,8 @@ test "an attempt is below its possible receipt only if that receipt may lead to 
 ) {
   for run in 0..10 {
     history = history_of(model.random_trace(u64(seed) * 10 + u64(run), 40, faults)) else continue
-    rows = history.causes.order.rows
-    for receipt in history.causes.order.events {
+    rows = history.display.rows
+    for receipt in history.display.events {
       if history.action(receipt) is not :receive(_, _) { continue }
       for send in history.causes.pairing.candidates(receipt) {
         expect rows[send] < rows[receipt] or upstream(history, send).has(receipt)

@@ -6,6 +6,7 @@ import ./diagram { Stroke }
 import ./findings
 import ./history { History }
 import ./layout { Layout, Point, lanes_top, margin, text_width, widest }
+import ./schedule { Ordering }
 import ./shading { Shade }
 import ./timeline { Timeline }
 import ./wording { Line }
@@ -91,14 +92,15 @@ table meaning(stroke: Stroke) -> Str {
   :unknown   => "other end unknown"
 }
 
-const by_cause_note =
-  "Ordered by cause, not by clock. Only a chain of lines and arrows puts one event before another."
+fn note_on(ordering: Ordering) -> Str {
+  match ordering {
+    :by_cause => "Ordered by cause, not by clock. Only a chain of lines and arrows puts one event before another."
+    :by_time => "Sorted by time from T."
+  }
+}
 
-const by_time_note = "Sorted by time from T."
-
-pub fn legend(is_by_time: Bool) -> Block {
-  note = if is_by_time { by_time_note } else { by_cause_note }
-  var markup: Html = "<text class='quiet' x='{margin}' y='64'>{note}</text>\n"
+pub fn legend(ordering: Ordering) -> Block {
+  var markup: Html = "<text class='quiet' x='{margin}' y='64'>{note_on(ordering)}</text>\n"
 
   var x = margin
   for stroke in Stroke.all {
@@ -121,7 +123,7 @@ pub fn legend(is_by_time: Bool) -> Block {
   }
 
   // The keys need the longer note's width, whichever is shown.
-  Block { markup, right: margin + text_width(by_cause_note), bottom: 124 }
+  Block { markup, right: margin + text_width(note_on(:by_cause)), bottom: 124 }
 }
 
 pub fn summary(history: History, timeline: Timeline?, top: Int, right: Int) -> Block {

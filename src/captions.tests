@@ -6,7 +6,7 @@ import ./timing_model
 test "each event's label and verdict are written in its own row" (seed: u64, faults: Faults) {
   history = history_of(model.random_trace(seed, 16, faults)) else return
   picture = Picture.of(history)
-  for event in history.causes.order.events {
+  for event in history.display.events {
     texts = picture.texts_beside(event)
     expect texts[0] == history.logs.label(event)
 

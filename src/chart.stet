@@ -14,7 +14,8 @@ pub fn svg(history: History, selected: Size?, timeline: Timeline? = none) -> Tex
   layout = Layout.of(history)
   title = "Payment {history.logs.payment}"
   lines = List.filled_by(layout.points.size, event => wording.line(history, event, timeline))
-  (legend, table) = (captions.legend(history.is_by_time), captions.event_lines(lines, layout))
+  legend = captions.legend(history.display.ordering)
+  table = captions.event_lines(lines, layout)
 
   // The heading's font is less than twice as wide as the rest.
   right = max(max(legend.right, table.right), margin + 2 * text_width(title))

@@ -58,7 +58,7 @@ test "a timeline changes no order, arrow, verdict or shade" (seed: u64, faults: 
   timeline = Timeline.of(history, Int(pick) % history.logs.events.size)
   (plain, timed) = (Picture.of(history), Picture.of(history, none, timeline))
   expect timed.points == plain.points and timed.arrows == plain.arrows
-  for on in history.causes.order.events {
+  for on in history.display.events {
     expect verdict_beside(timed, on) == verdict_beside(plain, on)
     (plain_shade, timed_shade) = (plain.shade_of(on), timed.shade_of(on))
     for at in plain.points {
@@ -82,7 +82,7 @@ test "by time, rows are evenly spaced, and each keeps its text, its mark and its
   sorted = history.sorted_by_time(timeline.times)
   (by_cause, by_time) = (Picture.of(history, none, timeline), Picture.of(sorted, none, timeline))
   expect by_time.width() == by_cause.width()
-  for row, event in sorted.causes.order.events {
+  for row, event in sorted.display.events {
     (was, now) = (by_cause.points[event], by_time.points[event])
     expect now == Point { x: was.x, y: lanes_top + (row + 1) * row_height }
     expect by_time.cells_at(now.y + 4) == by_cause.cells_at(was.y + 4)

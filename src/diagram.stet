@@ -17,7 +17,7 @@ const dot_radius = 5
 const mark_radius = 8  // The question mark on an ambiguous receipt.
 
 pub fn draw(history: History, layout: Layout) -> Html {
-  proved require layout.follows(history.causes.order)
+  proved require layout.follows(history.display)
 
   var parts = List.filled_by(layout.lanes.size, index => lane(history, layout, index))
   var tags = List<Html>(), tagged = Set<Size>()

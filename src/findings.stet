@@ -27,7 +27,7 @@ pub fn of(history: History, timeline: Timeline? = none) -> List<Finding> {
 
   found.append(about_clocks(history))
   if timeline is some(shown) { found.append(about_timeline(history, shown)) }
-  if history.is_by_time {
+  if history.display.ordering is :by_time {
     text = "Rows are sorted by time from T, which doesn't show what caused what."
     found.push(Finding { tone: :plain, text })
   }
@@ -118,7 +118,7 @@ data Inversion { cause: Size, effect: Size, amount: Duration }
 
 // Reports the worst inversion from each machine to each other, and within each machine.
 fn about_clocks(history: History) -> List<Finding> {
-  (logs, nodes) = (history.logs, history.causes.order.nodes)
+  (logs, nodes) = (history.logs, history.causes.nodes())
   var worst = Map<(Size, Size), Inversion>()
   for effect, node in nodes {
     for direct in [schedule.previous(nodes, effect), node.cause] {
@@ -141,7 +141,7 @@ fn about_clocks(history: History) -> List<Finding> {
 
 // Says what T is, and then what became of each clock that stamped an event.
 fn about_timeline(history: History, timeline: Timeline) -> List<Finding> {
-  (logs, nodes) = (history.logs, history.causes.order.nodes)
+  (logs, nodes) = (history.logs, history.causes.nodes())
   home = nodes[timeline.zero].machine
   var texts: List<Text> = [
     "T is the time of {logs.label(timeline.zero)}. Ranges assume that the clocks ran steadily.",

@@ -6,47 +6,45 @@ import ./pools { Delivery }
 import ./ranges { Range, sorts_before }
 import ./reasons { Reason }
 import ./runs { can_be_explained }
-import ./schedule { Schedule }
+import ./schedule { Node, Schedule }
 import ./trace { Action, Attempt, Message, Trace }
 
-// `order` is the order in which the events are shown.
-pub data Causes {
-  pairing: Pairing,
-  reasons: Map<Message, Reason>,
-  influence: Influence,
-  order: Schedule,
-}
+// What caused what. No clock affects it.
+pub data Causes { pairing: Pairing, reasons: Map<Message, Reason>, influence: Influence }
 
-pub data History { logs: Logs, causes: Causes, is_by_time: Bool = false }
+// `display` is the order of the rows that the user sees.
+pub data History { logs: Logs, causes: Causes, display: Schedule }
 
 // What the claims in rules.stet ask of a history. History.of proves it.
 pub spec fn History.is_of(self, trace: Trace) -> Bool {
-  @logs.has_trace(trace) and @causes.are_of(trace)
-}
-
-pub spec fn Causes.are_of(self, trace: Trace) -> Bool {
-  spec nodes = @pairing.precedence.order.nodes
-  @influence.is_of(trace, @pairing)
-    and reasons.are_true(@reasons, trace)
-    and @order.nodes.size == nodes.size
-    and every event, node in @order.nodes {
+  spec nodes = @causes.nodes()
+  @logs.has_trace(trace)
+    and @causes.are_of(trace)
+    and @display.nodes.size == nodes.size
+    and every event, node in @display.nodes {
       node.machine == nodes[event].machine and node.cause == nodes[event].cause
     }
 }
 
-// Fails with a Deadlock if the logs contradict each other.
-pub fn History.of(take logs: Logs, assumed: Delivery) -> History {
-  spec trace = (old logs).trace()
-  claim if succeeds { result.logs == old logs }
-  claim if succeeds and assumed is :repeatable { result.causes.pairing.delivery is :repeatable }
-  claim if succeeds and trace.is_well_formed() { result.is_of(trace) }
-  claim if fails and trace.is_well_formed() { not can_be_explained(trace, :repeatable) }
-
-  History { causes: Causes.of(logs.trace(), assumed), logs }
+pub spec fn Causes.are_of(self, trace: Trace) -> Bool {
+  @influence.is_of(trace, @pairing) and reasons.are_true(@reasons, trace)
 }
 
-// Timestamps are never evidence: logs that differ only in those have the same causes, or are
-// refused for the same lines.
+// Fails with a Deadlock if the logs contradict each other.
+pub fn History.of(take logs: Logs, assumed: Delivery) -> History {
+  spec given = (old logs).trace()
+  claim if succeeds { result.logs == old logs }
+  claim if succeeds and assumed is :repeatable { result.causes.pairing.delivery is :repeatable }
+  claim if succeeds and given.is_well_formed() { result.is_of(given) }
+  claim if fails and given.is_well_formed() { not can_be_explained(given, :repeatable) }
+
+  trace = logs.trace()
+  causes = Causes.of(trace, assumed)
+  History { display: display_by_cause(trace, causes), logs, causes }
+}
+
+// Timestamps are never evidence: logs that differ only in those have the same causes and
+// rows, or are refused for the same lines.
 pub proof fn clocks_change_nothing(first: Logs, second: Logs, assumed: Delivery) {
   require first.machines == second.machines, first.events.size == second.events.size
   require every index, event in first.events {
@@ -56,7 +54,9 @@ pub proof fn clocks_change_nothing(first: Logs, second: Logs, assumed: Delivery)
 
   claim first.trace() == second.trace()
   claim if History.of(first, assumed) returns history {
-    History.of(second, assumed) returns other and identical(history.causes, other.causes)
+    History.of(second, assumed) returns other
+      and identical(history.causes, other.causes)
+      and history.display == other.display
   }
 
   claim if History.of(first, assumed) fails deadlock { History.of(second, assumed) fails deadlock }
@@ -67,32 +67,31 @@ fn Causes.of(trace: Trace, assumed: Delivery) -> Causes {
   claim if fails and trace.is_well_formed() { not can_be_explained(trace, :repeatable) }
 
   pairing = Pairing.of(trace, assumed)
+  Causes { reasons: reasons.of(trace, pairing), influence: Influence.of(trace, pairing), pairing }
+}
 
-  // An arrow can only be drawn from a send above it, so a receipt waits for all its candidates.
-  var nodes = copy pairing.precedence.order.nodes
+// Each event's machine, and the send that has to have left before it.
+pub fn Causes.nodes(self) -> [Node] { @pairing.precedence.order.nodes }
+
+// An arrow can only be drawn from a send above it, so a receipt waits for all its candidates.
+fn display_by_cause(trace: Trace, causes: Causes) -> Schedule {
+  var nodes = copy causes.nodes()
   for event, step in trace.steps {
-    if step.action is :receive(_, _) { nodes[event].preferred = pairing.candidates(event).last() }
+    if step.action is :receive(_, _) {
+      nodes[event].preferred = causes.pairing.candidates(event).last()
+    }
   }
 
-  order = Schedule.by_cause(nodes) catch _ {
-    panic("the same causes have been scheduled once already")
-  }
-
-  Causes {
-    reasons: reasons.of(trace, pairing),
-    influence: Influence.of(trace, pairing),
-    pairing,
-    order,
-  }
+  Schedule.by_cause(nodes) catch _ { panic("the same causes have been scheduled once already") }
 }
 
 // Puts the rows in the order of `times`, which is by event. A tie, or a range with no end, can sort
 // an event above one that must have come before it, and then it waits for that one.
 pub fn History.sorted_by_time(take self, times: [Range]) -> History {
-  claim result.logs == old @logs, result.causes.order.nodes == old @causes.order.nodes
-  claim identical(result.causes, Causes { ..old @causes, order: result.causes.order })
+  claim result.logs == old @logs, identical(result.causes, old @causes)
+  claim result.display.nodes == result.causes.nodes()
 
-  spec sorted = result.causes.order
+  spec sorted = result.display
   claim if times.size == sorted.rows.size {
     every upper, row in sorted.rows {
       every lower in 0..times.size {
@@ -103,11 +102,11 @@ pub fn History.sorted_by_time(take self, times: [Range]) -> History {
     }
   }
 
-  order = Schedule.by_time(@causes.order.nodes, times.map(time => time.rank())) catch _ {
+  display = Schedule.by_time(@causes.nodes(), times.map(time => time.rank())) catch _ {
     panic("the same causes have been scheduled once already")
   }
 
-  History { logs: @logs, causes: Causes { ..@causes, order }, is_by_time: true }
+  History { logs: @logs, causes: @causes, display }
 }
 
 pub fn History.action(self, event: Size) -> read Action { @logs.events[event].entry.action }

@@ -6,9 +6,9 @@ import ./timeline { Timeline }
 
 test "a retry that the sender's log lacks still arrives after the attempt before it left" {
   logs = logs_of(["b: recv m from a attempt=2", "a: note; send m to b"])
-  causes = History.of(logs, :at_most_once).causes
-  expect causes.order.events == [1, 2, 0]
-  expect causes.influence.bearing(2, 0) == :certain
+  history = History.of(logs, :at_most_once)
+  expect history.display.events == [1, 2, 0]
+  expect history.causes.influence.bearing(2, 0) == :certain
 }
 
 test "a missing attempt doesn't excuse a reply that comes before the first attempt" {
@@ -20,7 +20,8 @@ test "a missing attempt doesn't excuse a reply that comes before the first attem
 test "setting the clocks at random changes no cause" (seed: u64, faults: Faults, times: [u32; 20]) {
   history = history_of(model.random_trace(seed, 20, faults)) else return
   logs = stamped_at(history.logs.trace(), times.map(time => Int(time)))
-  expect History.of(logs, :at_most_once).causes == history.causes
+  other = History.of(logs, :at_most_once)
+  expect other.causes == history.causes and other.display == history.display
 }
 
 // The proof starts from parsed logs and stops at the causes. This runs from the text to the
@@ -42,7 +43,7 @@ test "logs with other clocks give the same picture or refusal" (
 
   (picture, other) = (Picture.of(history), Picture.of(History.of(second, :at_most_once)))
   expect picture.points == other.points and picture.arrows == other.arrows
-  for on in history.causes.order.events {
+  for on in history.display.events {
     (shade, other_shade) = (picture.shade_of(on), other.shade_of(on))
     for at in picture.points {
       expect picture.color_at(shade, at) == other.color_at(other_shade, at)
@@ -56,7 +57,7 @@ fn labels_by_time(texts: [Str], seconds: [Int], zero: Str) -> Text {
   history = History.of(logs, :at_most_once)
   timeline = Timeline.of(history, logs.find(zero) else panic("zero is an event"))
   sorted = history.sorted_by_time(timeline.times)
-  sorted.causes.order.events.map(event => logs.label(event)).join(" ")
+  sorted.display.events.map(event => logs.label(event)).join(" ")
 }
 
 test "by time, a receipt that ties with its send from a later lane stays below it" {

@@ -19,23 +19,23 @@ pub data Point { x: Int, y: Int }
 pub data Layout { lanes: List<Text>, lane_gap: Int, points: List<Point> }
 
 // Whether an event is higher on the page than another just when its row is earlier.
-pub spec fn Layout.follows(self, order: Schedule) -> Bool {
-  @points.size == order.rows.size and every first, point in @points {
+pub spec fn Layout.follows(self, display: Schedule) -> Bool {
+  @points.size == display.rows.size and every first, point in @points {
     every second, other in @points {
-      (point.y < other.y) == (order.rows[first] < order.rows[second])
+      (point.y < other.y) == (display.rows[first] < display.rows[second])
     }
   }
 }
 
 pub fn Layout.of(history: History) -> Layout {
-  claim result.follows(history.causes.order)
+  claim result.follows(history.display)
 
   lanes = history.logs.machines + history.logs.absent_machines()
   lane_gap = max(least_lane_gap, widest(lanes) + 44)
   var layout = Layout { lanes, lane_gap, points: [] }
-  order = history.causes.order
-  for event, node in order.nodes {
-    y = lanes_top + (order.rows[event] + 1) * row_height
+  display = history.display
+  for event, node in display.nodes {
+    y = lanes_top + (display.rows[event] + 1) * row_height
     layout.points.push(Point { x: layout.lane_x(node.machine), y })
   }
 

@@ -25,6 +25,7 @@ spec fn is_past_of(order: Schedule, past: [Int], to: Int) -> Bool {
   }
 }
 
+// `order` is some order that keeps the causes, to search in. The user sees History's `display`.
 pub type Precedence { pub readonly order: Schedule, pub readonly pasts: List<Frontier> }
   claim @pasts.size == @order.nodes.size
   claim every event, past in @pasts { is_past_of(@order, past, event) }

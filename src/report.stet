@@ -16,7 +16,7 @@ table mark(bearing: Bearing) -> Str {
 
 pub fn text(history: History, selected: Size?, timeline: Timeline? = none) -> Text {
   var rows = List<List<Text>>()
-  for event in history.causes.order.events {
+  for event in history.display.events {
     line = wording.line(history, event, timeline)
     verdict = if line.verdict is some(found) { "[{found.text}]" } else { "" }
     what =

@@ -22,7 +22,7 @@ test "the table has each event once, in order, with its verdict and its mark" (
   selected = Int(pick) % trace.steps.size
   (rows, marks) = rows_of(text(history, selected))
   expect rows.size == trace.steps.size
-  for row, event in history.causes.order.events {
+  for row, event in history.display.events {
     expect rows[row].starts_with("{history.logs.label(event)} ")
     expect rows[row].cut('[').1?.trim_suffix("]") == wording.line(history, event).verdict?.text
     expect marks[row] == match history.causes.influence.bearing(event, selected) {

@@ -39,20 +39,20 @@ pub proof fn rows_follow_causes(history: History, trace: Trace, first: Size, sec
 
   require history.is_of(trace), first < trace.steps.size, second < trace.steps.size, first != second
 
-  claim causes.order.rows.size == trace.steps.size
+  claim history.display.rows.size == trace.steps.size
   claim if first < second and trace.steps[first].machine == trace.steps[second].machine {
-    causes.order.rows[first] < causes.order.rows[second]
+    history.display.rows[first] < history.display.rows[second]
   }
 
   claim if must_precede(trace, causes.pairing.delivery, first, second) {
-    causes.order.rows[first] < causes.order.rows[second]
+    history.display.rows[first] < history.display.rows[second]
   }
 
   // The rows are one of the timings that the causes allow.
   pairing.precedence_is_exact(causes.pairing, trace, first, second)
   if must_precede(trace, causes.pairing.delivery, first, second) {
     precedence.leads_forward_in_time(
-      causes.pairing.precedence.order, causes.order.rows, first, second,
+      causes.pairing.precedence.order, history.display.rows, first, second,
     )
   }
 }
@@ -186,8 +186,8 @@ pub proof fn receipts_are_drawn(history: History, trace: Trace, receipt: Size) {
   }
 
   pairing.cause_is_a_candidate(history.causes.pairing, trace, receipt)
-  spec order = history.causes.order
-  prove order.events[order.rows[receipt]] == receipt
+  spec display = history.display
+  prove display.events[display.rows[receipt]] == receipt
 }
 
 // Rule 6. Whatever influenced the selected event in some run is shaded.
@@ -322,9 +322,9 @@ pub proof fn rows_follow_times(
   require sorts_before(times, lower, upper)
 
   claim if history.sorted_by_time(times) returns sorted
-      and sorted.causes.order.rows[upper] < sorted.causes.order.rows[lower] {
-    any cause, row in sorted.causes.order.rows {
-      sorted.causes.order.rows[upper] <= row
+      and sorted.display.rows[upper] < sorted.display.rows[lower] {
+    any cause, row in sorted.display.rows {
+      sorted.display.rows[upper] <= row
         and must_precede(trace, history.causes.pairing.delivery, cause, lower)
     }
   }
@@ -334,7 +334,7 @@ pub proof fn rows_follow_times(
     pairing.precedence_is_exact(history.causes.pairing, trace, lower - 1, lower)
   }
 
-  if history.causes.order.nodes[lower].cause is some(send) {
+  if history.causes.nodes()[lower].cause is some(send) {
     pairing.precedence_is_exact(history.causes.pairing, trace, send, lower)
   }
 }

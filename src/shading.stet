@@ -19,7 +19,7 @@ const shoulder = 30
 // `right` is where the rows' text ends.
 pub fn draw(history: History, layout: Layout, lines: [Line], right: Int, selected: Size?) -> Html {
   var bands = List<Text>.filled(history.logs.machines.size, ""), rows = List<Html>()
-  for event in history.causes.order.events {
+  for event in history.display.events {
     top = layout.points[event].y - half_row
     bands[history.logs.events[event].machine].add(
       "M{layout.table_x()} {top}H{right}v{row_height}H{layout.table_x()}Z"

@@ -18,9 +18,9 @@ fn covers(markup: Str, class: Str, layout: Layout, event: Size) -> Bool {
 test "a shade covers just the events that bear on its own" (seed: u64, faults: Faults) {
   history = history_of(model.random_trace(seed, 12, faults)) else return
   layout = Layout.of(history)
-  for on in history.causes.order.events {
+  for on in history.display.events {
     markup = shade(history, layout, 1000, on).into_text()
-    for event in history.causes.order.events {
+    for event in history.display.events {
       seen: Bearing = if covers(markup, "certain", layout, event) {
         if event == on { :itself } else { :certain }
       } else if covers(markup, "possible", layout, event) {
@@ -47,7 +47,7 @@ test "each event has its bearing's color, on its lane and behind its text" (
   history = history_of(model.random_trace(seed, 12, faults)) else return
   picture = Picture.of(history)
   text_x = Layout.of(history).table_x()
-  for on in history.causes.order.events {
+  for on in history.display.events {
     shade = picture.shade_of(on)
     expect picture.ringed(shade) == on
     for event, at in picture.points {

@@ -18,7 +18,7 @@ pub data Timeline { zero: Size, clocks: List<ClockUse>, times: List<Range>, tran
 
 // Whether the times put no event ahead of what it waits for, and agree with the used clocks.
 pub spec fn Timeline.is_timing(self, history: History, times: [Nanos]) -> Bool {
-  spec nodes = history.causes.order.nodes
+  spec nodes = history.causes.nodes()
   times.size == nodes.size == history.logs.events.size
     and (every event, node in nodes {
       if node.cause is some(send) { times[send] <= times[event] }
@@ -83,7 +83,7 @@ pub proof fn settings_change_nothing(first: History, second: History, shifts: [N
       and Timeline.of(second, zero) returns other
       and first.sorted_by_time(timeline.times) returns sorted
       and second.sorted_by_time(other.times) returns other_sorted {
-    sorted.causes.order.rows == other_sorted.causes.order.rows
+    sorted.display.rows == other_sorted.display.rows
   }
 
   if exact_gaps(first.logs) returns gaps and exact_gaps(second.logs) returns others {

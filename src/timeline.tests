@@ -34,9 +34,9 @@ test "the clocks that are used, and each event's time, are the model's" (
   })
 }
 
-fn order_by_time(run: TimedRun, zero: Size) -> Schedule {
+fn display_by_time(run: TimedRun, zero: Size) -> Schedule {
   history = run.history()
-  history.sorted_by_time(Timeline.of(history, zero).times).causes.order
+  history.sorted_by_time(Timeline.of(history, zero).times).display
 }
 
 test "moving one machine's stamps doesn't change the timeline, or move a row" (
@@ -51,7 +51,7 @@ test "moving one machine's stamps doesn't change the timeline, or move a row" (
     }
 
     expect Timeline.of(moved.history(), zero) == Timeline.of(run.history(), zero)
-    expect order_by_time(moved, zero).events == order_by_time(run, zero).events
+    expect display_by_time(moved, zero).events == display_by_time(run, zero).events
   })
 }
 
@@ -101,18 +101,18 @@ test "rows by time are in the model's order" (seed: u32, faults: Faults) {
   each_run(seed, faults, (run, zero) => {
     (_, spread) = modeled(run, zero)
     times = List.filled_by(run.stamps.size, event => spread.range(zero, event))
-    expect order_by_time(run, zero).events == run.after_causes(sorted_plainly(times))
+    expect display_by_time(run, zero).events == run.after_causes(sorted_plainly(times))
   })
 }
 
 test "by time, no row is above one that surely happened before it" (seed: u32, faults: Faults) {
   each_run(seed, faults, (run, zero) => {
-    (times, order) = (Timeline.of(run.history(), zero).times, order_by_time(run, zero))
+    (times, display) = (Timeline.of(run.history(), zero).times, display_by_time(run, zero))
     for first, early in times {
       for second, late in times {
         is_wholly_before = early.high is some(high) and late.low is some(low) and high < low
         if is_wholly_before or run.must_precede(first, second) {
-          expect order.rows[first] < order.rows[second]
+          expect display.rows[first] < display.rows[second]
         }
       }
     }
