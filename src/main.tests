@@ -4,24 +4,71 @@ import server/scenarios {
   CommandResult, main_host, read_file, read_file_bytes, run_command, start_command, write_file,
 }
 
-const bank = """
-  2027-01-08T09:00:00Z P1 send pay to switch
-  2027-01-08T09:00:05Z P1 note timed out
-  2027-01-08T09:00:05Z P1 send pay to switch
-  """
-
-const switch = "2027-01-08T08:59:58Z P1 recv pay from bank"
-
-fn with_logs(scene: fn()) {
-  scenarios.run(main, autostart: false, files: [("bank.log", bank), ("switch.log", switch)], scene)
-}
+fn in_empty_folder(scene: fn()) { scenarios.run(main, autostart: false, scene) }
 
 fn refusal(message: Str) -> CommandResult {
   CommandResult { exit_code: 2, stderr: "causality: {message}\n" }
 }
 
+const retry_bank_log = """
+  2027-01-08T09:00:00Z P1 send pay to switch
+  2027-01-08T09:00:05Z P1 note timed out
+  2027-01-08T09:00:05Z P1 send pay to switch
+  """
+
+const retry_switch_log = "2027-01-08T08:59:58Z P1 recv pay from bank"
+
+// The bank sends twice, and the switch, whose clock is behind, receives once.
+fn write_retry() {
+  write_file("bank.log", retry_bank_log)
+  write_file("switch.log", retry_switch_log)
+}
+
+// Each of a and b receives what the other only sends afterward.
+fn write_contradiction() {
+  write_file("a", "2027-01-08T09:00:00Z P1 recv m from b\n2027-01-08T09:00:00Z P1 send m to b")
+  write_file("b", "2027-01-08T09:00:00Z P1 recv m from a\n2027-01-08T09:00:00Z P1 send m to a")
+}
+
+// The bank sends pacs.008 three times and times out, just before the payee is credited.
+fn write_late_credit() {
+  write_file(
+    "bank.log",
+    """
+      2027-01-08T09:00:00.000Z P9 send pacs.008 to switch
+      2027-01-08T09:00:05.000Z P9 send pacs.008 to switch
+      2027-01-08T09:00:10.000Z P9 send pacs.008 to switch
+      2027-01-08T09:00:15.000Z P9 note timeout
+      2027-01-08T09:00:15.010Z P9 send camt.056 to switch
+      2027-01-08T09:00:16.000Z P9 recv pacs.002 from switch ACSC
+      2027-01-08T09:00:16.100Z P9 recv pacs.002 from switch RJCT duplicate
+      """,
+  )
+  write_file(
+    "switch.log",
+    """
+      2027-01-08T08:59:58.050Z P9 recv pacs.008 from bank
+      2027-01-08T08:59:58.060Z P9 send pacs.008 to payee
+      2027-01-08T09:00:03.050Z P9 recv pacs.008 from bank
+      2027-01-08T09:00:03.060Z P9 send pacs.002 to bank RJCT duplicate
+      2027-01-08T09:00:13.050Z P9 recv camt.056 from bank
+      2027-01-08T09:00:13.800Z P9 recv pacs.002 from payee ACSC
+      2027-01-08T09:00:13.900Z P9 send pacs.002 to bank ACSC
+      """,
+  )
+  write_file(
+    "payee.log",
+    """
+      2027-01-08T10:00:01.100+01:00 P9 recv pacs.008 from switch
+      2027-01-08T10:00:16.700+01:00 P9 note credited after sanctions check
+      2027-01-08T10:00:16.750+01:00 P9 send pacs.002 to switch ACSC
+      """,
+  )
+}
+
 test "shows a receipt after its send, though its clock says otherwise" with scenarios {
-  with_logs(() => {
+  in_empty_folder(() => {
+    write_retry()
     expect run_command("--text bank.log switch.log").stdout == """
       Payment P1
 
@@ -38,7 +85,8 @@ test "shows a receipt after its send, though its clock says otherwise" with scen
 }
 
 test "marks what bears on the selected event" with scenarios {
-  with_logs(() => {
+  in_empty_folder(() => {
+    write_retry()
     lines = run_command("--text bank.log switch.log --select switch:1").stdout
       .lines()
       .map(line => Text(line))
@@ -49,7 +97,8 @@ test "marks what bears on the selected event" with scenarios {
 }
 
 test "--zero adds a column of times, and compares the clocks" with scenarios {
-  with_logs(() => {
+  in_empty_folder(() => {
+    write_retry()
     expect run_command("--text bank.log switch.log --zero bank:2").stdout == """
       Payment P1
 
@@ -73,32 +122,36 @@ test "--zero adds a column of times, and compares the clocks" with scenarios {
 }
 
 test "--zero is refused as --select is, even ahead of a contradiction" with scenarios {
-  with_logs(() => {
-    write_file("a", "2027-01-08T09:00:00Z P1 recv m from b\n2027-01-08T09:00:00Z P1 send m to b")
-    write_file("b", "2027-01-08T09:00:00Z P1 recv m from a\n2027-01-08T09:00:00Z P1 send m to a")
+  in_empty_folder(() => {
+    write_contradiction()
     (option, label): (Str, Str) = (each("--select", "--zero"), each("a:3", "a:01", "c:1", "a"))
     expect run_command("a b {option} {label}") == refusal("payment P1 has no event at {label}")
     expect run_command("a b {option} a:1").exit_code == 1
   })
 }
 
+// The switch answers after the bank's timeout, by a clock that's about 30s ahead.
+fn write_round_trip() {
+  write_file(
+    "bank.log",
+    """
+      2027-01-08T09:00:00.000Z P send pay to switch
+      2027-01-08T09:00:05.000Z P note timeout
+      2027-01-08T09:00:06.000Z P recv ok from switch
+      """,
+  )
+  write_file(
+    "switch.log",
+    """
+      2027-01-08T09:00:30.000Z P recv pay from bank
+      2027-01-08T09:00:35.800Z P send ok to bank
+      """,
+  )
+}
+
 test "a round trip places the other machine's events" with scenarios {
-  with_logs(() => {
-    write_file(
-      "bank.log",
-      """
-        2027-01-08T09:00:00.000Z P send pay to switch
-        2027-01-08T09:00:05.000Z P note timeout
-        2027-01-08T09:00:06.000Z P recv ok from switch
-        """,
-    )
-    write_file(
-      "switch.log",
-      """
-        2027-01-08T09:00:30.000Z P recv pay from bank
-        2027-01-08T09:00:35.800Z P send ok to bank
-        """,
-    )
+  in_empty_folder(() => {
+    write_round_trip()
     command = "bank.log switch.log --text --zero bank:1"
     stdout = """
       Payment P
@@ -120,39 +173,8 @@ test "a round trip places the other machine's events" with scenarios {
 }
 
 test "the payee is shown to have been credited after the timeout" with scenarios {
-  with_logs(() => {
-    write_file(
-      "bank.log",
-      """
-        2027-01-08T09:00:00.000Z P9 send pacs.008 to switch
-        2027-01-08T09:00:05.000Z P9 send pacs.008 to switch
-        2027-01-08T09:00:10.000Z P9 send pacs.008 to switch
-        2027-01-08T09:00:15.000Z P9 note timeout
-        2027-01-08T09:00:15.010Z P9 send camt.056 to switch
-        2027-01-08T09:00:16.000Z P9 recv pacs.002 from switch ACSC
-        2027-01-08T09:00:16.100Z P9 recv pacs.002 from switch RJCT duplicate
-        """,
-    )
-    write_file(
-      "switch.log",
-      """
-        2027-01-08T08:59:58.050Z P9 recv pacs.008 from bank
-        2027-01-08T08:59:58.060Z P9 send pacs.008 to payee
-        2027-01-08T09:00:03.050Z P9 recv pacs.008 from bank
-        2027-01-08T09:00:03.060Z P9 send pacs.002 to bank RJCT duplicate
-        2027-01-08T09:00:13.050Z P9 recv camt.056 from bank
-        2027-01-08T09:00:13.800Z P9 recv pacs.002 from payee ACSC
-        2027-01-08T09:00:13.900Z P9 send pacs.002 to bank ACSC
-        """,
-    )
-    write_file(
-      "payee.log",
-      """
-        2027-01-08T10:00:01.100+01:00 P9 recv pacs.008 from switch
-        2027-01-08T10:00:16.700+01:00 P9 note credited after sanctions check
-        2027-01-08T10:00:16.750+01:00 P9 send pacs.002 to switch ACSC
-        """,
-    )
+  in_empty_folder(() => {
+    write_late_credit()
     command = "bank.log switch.log payee.log --text --zero bank:4"
     stdout = """
       Payment P9
@@ -190,7 +212,7 @@ test "the payee is shown to have been credited after the timeout" with scenarios
 }
 
 test "a range is open where no message limits it" with scenarios {
-  with_logs(() => {
+  in_empty_folder(() => {
     write_file(
       "bank.log",
       """
@@ -239,31 +261,36 @@ test "a range is open where no message limits it" with scenarios {
   })
 }
 
+// The switch's clock goes back between its last two lines.
+fn write_clock_set_back() {
+  write_file(
+    "bank.log",
+    """
+      2027-01-08T09:00:00Z P send pay to switch
+      2027-01-08T09:00:10Z P recv ok from switch
+      """,
+  )
+  write_file(
+    "switch.log",
+    """
+      2027-01-08T09:00:01Z P recv pay from bank
+      2027-01-08T09:00:02Z P send credit to payee
+      2027-01-08T09:00:09Z P recv done from payee
+      2027-01-08T09:00:08Z P send ok to bank
+      """,
+  )
+  write_file(
+    "payee.log",
+    """
+      2027-01-08T09:00:02Z P recv credit from switch
+      2027-01-08T09:00:08Z P send done to switch
+      """,
+  )
+}
+
 test "a clock that went back isn't used" with scenarios {
-  with_logs(() => {
-    write_file(
-      "bank.log",
-      """
-        2027-01-08T09:00:00Z P send pay to switch
-        2027-01-08T09:00:10Z P recv ok from switch
-        """,
-    )
-    write_file(
-      "switch.log",
-      """
-        2027-01-08T09:00:01Z P recv pay from bank
-        2027-01-08T09:00:02Z P send credit to payee
-        2027-01-08T09:00:09Z P recv done from payee
-        2027-01-08T09:00:08Z P send ok to bank
-        """,
-    )
-    write_file(
-      "payee.log",
-      """
-        2027-01-08T09:00:02Z P recv credit from switch
-        2027-01-08T09:00:08Z P send done to switch
-        """,
-    )
+  in_empty_folder(() => {
+    write_clock_set_back()
     command = "bank.log switch.log payee.log --text --zero bank:1"
     stdout = """
       Payment P
@@ -289,30 +316,8 @@ test "a clock that went back isn't used" with scenarios {
 }
 
 test "no clocks are compared if zero's own went back" with scenarios {
-  with_logs(() => {
-    write_file(
-      "bank.log",
-      """
-        2027-01-08T09:00:00Z P send pay to switch
-        2027-01-08T09:00:10Z P recv ok from switch
-        """,
-    )
-    write_file(
-      "switch.log",
-      """
-        2027-01-08T09:00:01Z P recv pay from bank
-        2027-01-08T09:00:02Z P send credit to payee
-        2027-01-08T09:00:09Z P recv done from payee
-        2027-01-08T09:00:08Z P send ok to bank
-        """,
-    )
-    write_file(
-      "payee.log",
-      """
-        2027-01-08T09:00:02Z P recv credit from switch
-        2027-01-08T09:00:08Z P send done to switch
-        """,
-    )
+  in_empty_folder(() => {
+    write_clock_set_back()
     command = "bank.log switch.log payee.log --text --zero switch:3"
     stdout = """
       Payment P
@@ -337,7 +342,7 @@ test "no clocks are compared if zero's own went back" with scenarios {
 }
 
 test "if no steady clocks fit, only zero's own is used" with scenarios {
-  with_logs(() => {
+  in_empty_folder(() => {
     write_file(
       "bank.log",
       """
@@ -375,7 +380,7 @@ test "if no steady clocks fit, only zero's own is used" with scenarios {
 
 test "an ambiguous receipt has a time in transit, unless its send may not be logged"
     with scenarios {
-  with_logs(() => {
+  in_empty_folder(() => {
     write_file(
       "bank.log",
       """
@@ -419,29 +424,15 @@ test "an ambiguous receipt has a time in transit, unless its send may not be log
 }
 
 test "--zero has to name an event" with scenarios {
-  with_logs(() => {
-    write_file(
-      "bank.log",
-      """
-        2027-01-08T09:00:00.000Z P send pay to switch
-        2027-01-08T09:00:05.000Z P note timeout
-        2027-01-08T09:00:06.000Z P recv ok from switch
-        """,
-    )
-    write_file(
-      "switch.log",
-      """
-        2027-01-08T09:00:30.000Z P recv pay from bank
-        2027-01-08T09:00:35.800Z P send ok to bank
-        """,
-    )
+  in_empty_folder(() => {
+    write_round_trip()
     expect run_command("bank.log switch.log --text --zero switch:3")
       == refusal("payment P has no event at switch:3")
   })
 }
 
 test "ranges are exact to the nanosecond, over all the years that a stamp can have" with scenarios {
-  with_logs(() => {
+  in_empty_folder(() => {
     write_file("a", "0000-01-01T00:00:00.000000001Z P note\n9999-12-31T23:59:59.999999999Z P note")
     write_file("b", "2027-01-08T09:00:00.000000002Z P note\n2027-01-08T09:00:00.000000001Z P note")
     expect run_command("a b --text --zero a:2").stdout.contains(" T-315569519999.999999998s")
@@ -451,7 +442,7 @@ test "ranges are exact to the nanosecond, over all the years that a stamp can ha
 }
 
 test "a leap second counts in gaps and times" with scenarios {
-  with_logs(() => {
+  in_empty_folder(() => {
     write_file(
       "a.log",
       """
@@ -477,7 +468,7 @@ test "a leap second counts in gaps and times" with scenarios {
 }
 
 test "a leap second that one machine stamps counts on every clock" with scenarios {
-  with_logs(() => {
+  in_empty_folder(() => {
     write_file(
       "bank.log",
       """
@@ -510,8 +501,9 @@ test "a leap second that one machine stamps counts on every clock" with scenario
 }
 
 test "--duplicates allows that both receipts were of one attempt" with scenarios {
-  with_logs(() => {
-    write_file("switch.log", "{switch}\n{switch}")
+  in_empty_folder(() => {
+    write_file("bank.log", retry_bank_log)
+    write_file("switch.log", "{retry_switch_log}\n{retry_switch_log}")
     expect not run_command("--text bank.log switch.log").stdout.contains("maybe lost")
     expect run_command("--text bank.log switch.log --duplicates").stdout.contains("maybe lost")
   })
@@ -519,7 +511,7 @@ test "--duplicates allows that both receipts were of one attempt" with scenarios
 
 test "a request isn't called lost when its reply is missing from the receiver's log"
     with scenarios {
-  with_logs(() => {
+  in_empty_folder(() => {
     write_file(
       "bank.log",
       """
@@ -543,7 +535,7 @@ test "a request isn't called lost when its reply is missing from the receiver's 
 }
 
 test "a send is still lost if only its sender's log is incomplete" with scenarios {
-  with_logs(() => {
+  in_empty_folder(() => {
     write_file(
       "bank.log",
       """
@@ -576,7 +568,7 @@ test "a send is still lost if only its sender's log is incomplete" with scenario
 }
 
 test "a third machine can show that a log is incomplete, and maybe lost stays" with scenarios {
-  with_logs(() => {
+  in_empty_folder(() => {
     write_file(
       "bank.log",
       """
@@ -605,7 +597,7 @@ test "a third machine can show that a log is incomplete, and maybe lost stays" w
 }
 
 test "a duplicate delivery doesn't make the sender's log incomplete" with scenarios {
-  with_logs(() => {
+  in_empty_folder(() => {
     write_file("bank.log", "2027-01-08T09:00:00Z P send pay to switch")
     write_file(
       "switch.log",
@@ -632,7 +624,8 @@ test "a duplicate delivery doesn't make the sender's log incomplete" with scenar
 }
 
 test "a send isn't called lost when its sender's log has another name" with scenarios {
-  with_logs(() => {
+  in_empty_folder(() => {
+    write_retry()
     write_file("bank.log.1", "2027-01-08T09:00:00Z P send pay to switch")
     write_file(
       "switch.log",
@@ -661,7 +654,7 @@ test "a send isn't called lost when its sender's log has another name" with scen
 }
 
 test "a send isn't called lost when its receipt is in a rotated log" with scenarios {
-  with_logs(() => {
+  in_empty_folder(() => {
     write_file(
       "switch.log",
       """
@@ -696,7 +689,7 @@ test "a send isn't called lost when its receipt is in a rotated log" with scenar
 }
 
 test "--by-time puts the timeout above the credit that followed it" with scenarios {
-  with_logs(() => {
+  in_empty_folder(() => {
     write_file(
       "bank.log",
       """
@@ -755,39 +748,8 @@ test "--by-time puts the timeout above the credit that followed it" with scenari
 }
 
 test "by time, an ambiguous receipt can be above a retry that it could be" with scenarios {
-  with_logs(() => {
-    write_file(
-      "bank.log",
-      """
-        2027-01-08T09:00:00.000Z P9 send pacs.008 to switch
-        2027-01-08T09:00:05.000Z P9 send pacs.008 to switch
-        2027-01-08T09:00:10.000Z P9 send pacs.008 to switch
-        2027-01-08T09:00:15.000Z P9 note timeout
-        2027-01-08T09:00:15.010Z P9 send camt.056 to switch
-        2027-01-08T09:00:16.000Z P9 recv pacs.002 from switch ACSC
-        2027-01-08T09:00:16.100Z P9 recv pacs.002 from switch RJCT duplicate
-        """,
-    )
-    write_file(
-      "switch.log",
-      """
-        2027-01-08T08:59:58.050Z P9 recv pacs.008 from bank
-        2027-01-08T08:59:58.060Z P9 send pacs.008 to payee
-        2027-01-08T09:00:03.050Z P9 recv pacs.008 from bank
-        2027-01-08T09:00:03.060Z P9 send pacs.002 to bank RJCT duplicate
-        2027-01-08T09:00:13.050Z P9 recv camt.056 from bank
-        2027-01-08T09:00:13.800Z P9 recv pacs.002 from payee ACSC
-        2027-01-08T09:00:13.900Z P9 send pacs.002 to bank ACSC
-        """,
-    )
-    write_file(
-      "payee.log",
-      """
-        2027-01-08T10:00:01.100+01:00 P9 recv pacs.008 from switch
-        2027-01-08T10:00:16.700+01:00 P9 note credited after sanctions check
-        2027-01-08T10:00:16.750+01:00 P9 send pacs.002 to switch ACSC
-        """,
-    )
+  in_empty_folder(() => {
+    write_late_credit()
     stdout = """
       Payment P9
 
@@ -829,7 +791,7 @@ test "by time, an ambiguous receipt can be above a retry that it could be" with 
 }
 
 test "by time, a range sorts by its middle, and a tie by lane" with scenarios {
-  with_logs(() => {
+  in_empty_folder(() => {
     write_file(
       "bank.log",
       """
@@ -898,7 +860,7 @@ test "by time, a range sorts by its middle, and a tie by lane" with scenarios {
 }
 
 test "by time, an open range sorts by its end, and unknown goes last" with scenarios {
-  with_logs(() => {
+  in_empty_folder(() => {
     write_file(
       "audit.log",
       """
@@ -960,7 +922,8 @@ test "by time, an open range sorts by its end, and unknown goes last" with scena
 }
 
 test "--by-time is refused without --zero, before any log is read" with scenarios {
-  with_logs(() => {
+  in_empty_folder(() => {
+    write_retry()
     rest: Str = each("bank.log switch.log --text", "bank.log -o chart.svg", "missing.log")
     expect run_command("{rest} --by-time") == refusal("--by-time needs --zero (see --help)")
     expect read_file("chart.svg") is none
@@ -968,7 +931,8 @@ test "--by-time is refused without --zero, before any log is read" with scenario
 }
 
 test "--by-time works with the other options" with scenarios {
-  with_logs(() => {
+  in_empty_folder(() => {
+    write_retry()
     others = "--zero bank:2 -s switch:1 -p P1 --duplicates -o chart.svg"
     expect run_command("bank.log switch.log --by-time {others}") == CommandResult {}
     saved = read_file("chart.svg") else ""
@@ -978,7 +942,8 @@ test "--by-time works with the other options" with scenarios {
 }
 
 test "prints the chart, or saves it, but never over a log" with scenarios {
-  with_logs(() => {
+  in_empty_folder(() => {
+    write_retry()
     printed = run_command("bank.log switch.log").stdout
     expect printed.starts_with("<svg ")
     expect run_command("bank.log switch.log -o chart.svg") == CommandResult {}
@@ -987,7 +952,7 @@ test "prints the chart, or saves it, but never over a log" with scenarios {
       == refusal("--out would overwrite the log bank.log")
     expect run_command("bank.log switch.log -o switch.log")
       == refusal("--out would overwrite the log switch.log")
-    expect read_file("bank.log") == bank and read_file("switch.log") == switch
+    expect read_file("bank.log") == retry_bank_log and read_file("switch.log") == retry_switch_log
     expect run_command("bank.log -o no/chart.svg").exit_code == 3
   })
 }
@@ -998,7 +963,8 @@ fn expect_failed_write(outcome: CommandResult) {
 }
 
 test "an --out that's too long a name, or a loop of links, ends with 3" with scenarios {
-  with_logs(() => {
+  in_empty_folder(() => {
+    write_retry()
     file_details.make_symlink("loop", "loop")
     out: Text = each("x".repeat(300) + ".svg", "loop")
     expect_failed_write(run_command("bank.log -o {out}"))
@@ -1007,14 +973,14 @@ test "an --out that's too long a name, or a loop of links, ends with 3" with sce
 
 test "any unusable path ends with 3 as --out and 2 as a log, and the logs' faults come first"
     with scenarios {
-  with_logs(() => {
+  in_empty_folder(() => {
+    write_retry()
     file_details.make_symlink("ping", "pong")
     file_details.make_symlink("pong", "ping")
     file_details.make_symlink("nowhere/chart.svg", "dangling")
     write_file("forbidden", "")
     main_host().edit_disk(disk => { disk.denied = ["forbidden"] })
-    write_file("a", "2027-01-08T09:00:00Z P1 recv m from b\n2027-01-08T09:00:00Z P1 send m to b")
-    write_file("b", "2027-01-08T09:00:00Z P1 recv m from a\n2027-01-08T09:00:00Z P1 send m to a")
+    write_contradiction()
 
     start: Text = each("x".repeat(300), "ping", "dangling", "forbidden", "no/such", "bank.log/x")
     path = start + each("", "/chart.svg", "/../bank.log")
@@ -1025,21 +991,22 @@ test "any unusable path ends with 3 as --out and 2 as a log, and the logs' fault
     expect run_command("bank.log {path} -o chart.svg").exit_code == 2
     expect run_command("bank.log {path} -o {path}").exit_code == 2
     expect run_command("{path} bank.log -o bank.log").exit_code == 2
-    expect read_file("bank.log") == bank
+    expect read_file("bank.log") == retry_bank_log
   })
 }
 
 test "an --out that's a link to a log is refused" with scenarios {
-  with_logs(() => {
+  in_empty_folder(() => {
+    write_retry()
     file_details.make_symlink("switch.log", "link")
     expect run_command("bank.log switch.log -o link")
       == refusal("--out would overwrite the log switch.log")
-    expect read_file("switch.log") == switch
+    expect read_file("switch.log") == retry_switch_log
   })
 }
 
 test "-o *.log keeps the first log" with scenarios {
-  with_logs(() => {
+  in_empty_folder(() => {
     log = "# exported for the incident\n\n2027-01-08T09:00:00Z P send pay to switch\n"
     write_file("bank.log", log)
     write_file("switch.log", "2027-01-08T09:00:01Z P recv pay from bank\n")
@@ -1090,7 +1057,8 @@ test "--out replaces a file unless it begins like a log" (
   mark = if has_mark { "\u{feff}" } else { "" }
   text = "{mark}{preamble.map(line => line.content).join("")}{opening.content}"
   content: List<u8> = text.bytes.map(byte => if byte == '~' { 0xe9 } else { byte })
-  with_logs(() => {
+  in_empty_folder(() => {
+    write_retry()
     write_file("old", content)
     file_details.make_symlink("old", "link")
     out = if is_linked { "link" } else { "old" }
@@ -1107,17 +1075,19 @@ test "--out replaces a file unless it begins like a log" (
 }
 
 test "an --out that can't be read is kept, since it may be a log" with scenarios {
-  with_logs(() => {
+  in_empty_folder(() => {
+    write_retry()
     file_details.chmod("switch.log", 0o200)
     expect_failed_write(run_command("bank.log -o switch.log"))
     expect run_command("x.log -o switch.log") == refusal(`"x.log": no such file or folder`)
     file_details.chmod("switch.log", 0o600)
-    expect read_file("switch.log") == switch
+    expect read_file("switch.log") == retry_switch_log
   })
 }
 
 test "the chart opens with a shade only if an event is selected" with scenarios {
-  with_logs(() => {
+  in_empty_folder(() => {
+    write_retry()
     unshaded = `<g class="initial"></g>`
     expect run_command("bank.log switch.log").stdout.contains(unshaded)
     expect not run_command("bank.log switch.log -s switch:1").stdout.contains(unshaded)
@@ -1125,7 +1095,7 @@ test "the chart opens with a shade only if an event is selected" with scenarios 
 }
 
 test "logs that contradict each other end with 1, and say where" with scenarios {
-  with_logs(() => {
+  in_empty_folder(() => {
     now = "2027-01-08T09:00:00Z P1"
     write_file("a", "{now} recv ok from b\n{now} send pay to b")
     write_file("b", "{now} note\n{now} recv pay from a\n{now} send ok to a")
@@ -1136,7 +1106,8 @@ test "logs that contradict each other end with 1, and say where" with scenarios 
 }
 
 test "logs that can't be used are refused, with the reason" with scenarios {
-  with_logs(() => {
+  in_empty_folder(() => {
+    write_retry()
     write_file("empty.log", "")
     write_file("bad.log", "\n2027-01-08T09:00:00Z P1 send pay")
     write_file("other.log", "2027-01-08T09:00:00Z P2 note")
@@ -1153,7 +1124,7 @@ test "logs that can't be used are refused, with the reason" with scenarios {
 }
 
 test "an attempt's number that follows a remark is refused" with scenarios {
-  with_logs(() => {
+  in_empty_folder(() => {
     write_file(
       "bank.log",
       """
@@ -1168,7 +1139,7 @@ test "an attempt's number that follows a remark is refused" with scenarios {
 }
 
 test "other mentions of an attempt are just remarks" with scenarios {
-  with_logs(() => {
+  in_empty_folder(() => {
     write_file("bank.log", "2027-01-08T09:00:00Z P send pay to switch max_attempt=3")
     write_file(
       "switch.log",
@@ -1193,7 +1164,7 @@ test "other mentions of an attempt are just remarks" with scenarios {
 const inner_return = "a carriage return is inside this line, so convert the log's line endings"
 
 test "a log whose lines end in a carriage return alone is refused" with scenarios {
-  with_logs(() => {
+  in_empty_folder(() => {
     (start, line): (Str, Int) =
       each(("2027-01-08T09:00:01Z P note up", 1), ("machine switch\n# export", 2))
     write_file("bank.log", "2027-01-08T09:00:00Z P send pay to switch\n")
@@ -1203,7 +1174,7 @@ test "a log whose lines end in a carriage return alone is refused" with scenario
 }
 
 test "lines may end in CR LF, and another payment can't make a log incomplete" with scenarios {
-  with_logs(() => {
+  in_empty_folder(() => {
     write_file(
       "bank.log",
       "2027-01-08T09:00:00Z P send pay to switch\r\n"
@@ -1225,7 +1196,7 @@ test "lines may end in CR LF, and another payment can't make a log incomplete" w
 }
 
 test "no other separator ends a line" with scenarios {
-  with_logs(() => {
+  in_empty_folder(() => {
     separator: Str = each("\u{b}", "\u{c}", "\u{85}", "\u{2028}", "\u{2029}")
     note = "2027-01-08T09:00:00Z P note"
     write_file("bank.log", "{note} one{separator}{note} two\n{note} three")
@@ -1264,7 +1235,8 @@ test "however its lines end, a log has every event shown, or is refused where tw
     log.add("{line.content}{ending.content}")
   }
 
-  with_logs(() => {
+  in_empty_folder(() => {
+    write_file("switch.log", retry_switch_log)
     write_file("bank.log", log)
     outcome = run_command("bank.log switch.log --text -p P1")
     if joined is some(number) {
@@ -1277,7 +1249,8 @@ test "however its lines end, a log has every event shown, or is refused where tw
 }
 
 test "a reader that goes away ends the tool with 141" with scenarios {
-  with_logs(() => {
+  in_empty_folder(() => {
+    write_retry()
     process = start_command("bank.log")
     process.close_output()
     expect process.wait_for_exit(1m) == 141
@@ -1285,7 +1258,7 @@ test "a reader that goes away ends the tool with 141" with scenarios {
 }
 
 test "with --duplicates, a second receipt needn't follow the retry" with scenarios {
-  with_logs(() => {
+  in_empty_folder(() => {
     write_file(
       "a/app.log",
       """
@@ -1325,7 +1298,7 @@ test "with --duplicates, a second receipt needn't follow the retry" with scenari
 }
 
 test "a contradiction is refused as a table too" with scenarios {
-  with_logs(() => {
+  in_empty_folder(() => {
     write_file(
       "bank.log",
       """
@@ -1349,7 +1322,7 @@ test "a contradiction is refused as a table too" with scenarios {
 
 test "a doubled delivery isn't a stray, so a send in a rotated log can be called lost"
     with scenarios {
-  with_logs(() => {
+  in_empty_folder(() => {
     write_file("bank.log.1", "2027-01-08T09:00:00Z P send pay to switch")
     write_file("bank.log", "2027-01-08T09:00:05Z P send pay to switch")
     write_file(
@@ -1378,7 +1351,7 @@ test "a doubled delivery isn't a stray, so a send in a rotated log can be called
 }
 
 test "each send with no receipt has its own reason" with scenarios {
-  with_logs(() => {
+  in_empty_folder(() => {
     write_file(
       "bank.log",
       """
@@ -1416,7 +1389,7 @@ test "each send with no receipt has its own reason" with scenarios {
 }
 
 test "gaps count whole microseconds, and ranges nanoseconds" with scenarios {
-  with_logs(() => {
+  in_empty_folder(() => {
     write_file(
       "a.log",
       """
@@ -1449,7 +1422,7 @@ test "gaps count whole microseconds, and ranges nanoseconds" with scenarios {
 }
 
 test "a leap second that only another payment stamps doesn't count" with scenarios {
-  with_logs(() => {
+  in_empty_folder(() => {
     write_file(
       "a.log",
       """
@@ -1473,7 +1446,7 @@ test "a leap second that only another payment stamps doesn't count" with scenari
 }
 
 test "by time, a row waits for a cause whose time is unknown" with scenarios {
-  with_logs(() => {
+  in_empty_folder(() => {
     write_file(
       "bank.log",
       """
