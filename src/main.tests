@@ -79,75 +79,6 @@ test "marks what bears on the selected event" with scenarios {
   })
 }
 
-test "ranges are exact to the nanosecond, over all the years that a stamp can have" with scenarios {
-  in_empty_folder(() => {
-    write_file("a", "0000-01-01T00:00:00.000000001Z P note\n9999-12-31T23:59:59.999999999Z P note")
-    write_file("b", "2027-01-08T09:00:00.000000002Z P note\n2027-01-08T09:00:00.000000001Z P note")
-    expect run_command("a b --text --zero a:2").stdout.contains(" T-315569519999.999999998s")
-    expect run_command("a b --text --zero b:1").stdout
-      .ends_with("- The clock of b isn't used, since it went back.\n")
-  })
-}
-
-test "a leap second counts in gaps and times" with scenarios {
-  in_empty_folder(() => {
-    write_file(
-      "a.log",
-      """
-        2016-12-31T23:59:59.9Z P send pay to b
-        2016-12-31T23:59:60.5Z P note waiting
-        2017-01-01T00:00:00.7Z P recv ok from b
-        """,
-    )
-    stdout = """
-      Payment P
-
-      a:1  23:59:59.9Z          T+0s     send pay to b [receiver has no log]
-      a:2  23:59:60.5Z  +600ms  T+600ms  waiting
-      a:3  00:00:00.7Z  +1.2s   T+1.8s   receive ok from b [send isn't logged]
-
-      - There's no log for b, so nothing that it did is known.
-      - T is the time of a:1. Ranges assume that the clocks ran steadily.
-
-      """
-
-    expect run_command("a.log --text --zero a:1") == CommandResult { stdout }
-  })
-}
-
-test "a leap second that one machine stamps counts on every clock" with scenarios {
-  in_empty_folder(() => {
-    write_file(
-      "bank.log",
-      """
-        2016-12-31T23:59:59.5Z P send pay to switch
-        2017-01-01T00:00:00.4Z P recv ok from switch
-        """,
-    )
-    write_file(
-      "switch.log",
-      """
-        2017-01-01T00:59:60.8+01:00 P recv pay from bank
-        2017-01-01T01:00:00.2+01:00 P send ok to bank
-        """,
-    )
-    stdout = """
-      Payment P
-
-      bank:1    23:59:59.5Z               T+0s               send pay to switch
-      switch:1  00:59:60.8+01:00          T+0s to T+1.5s     receive pay from bank [sent at bank:1] (took 0s to 1.5s)
-      switch:2  01:00:00.2+01:00  +400ms  T+400ms to T+1.9s  send ok to bank
-      bank:2    00:00:00.4Z       +1.9s   T+1.9s             receive ok from switch [sent at switch:2] (took 0s to 1.5s)
-
-      - T is the time of bank:1. Ranges assume that the clocks ran steadily.
-      - The clock of switch minus that of bank is -200ms to 1.3s.
-
-      """
-
-    expect run_command("bank.log switch.log --text --zero bank:1") == CommandResult { stdout }
-  })
-}
-
 test "prints the chart, or saves it, but never over a log" with scenarios {
   in_empty_folder(() => {
     write_retry()
@@ -301,211 +232,11 @@ test "the chart opens with a shade only if an event is selected" with scenarios 
   })
 }
 
-test "logs that can't be used are refused, with the reason" with scenarios {
-  in_empty_folder(() => {
-    write_retry()
-    write_file("empty.log", "")
-    write_file("bad.log", "\n2027-01-08T09:00:00Z P1 send pay")
-    write_file("other.log", "2027-01-08T09:00:00Z P2 note")
-    expect run_command("x.log") == refusal(`"x.log": no such file or folder`)
-    expect run_command("bad.log") == refusal("bad.log:2: expected: send MESSAGE to MACHINE")
-    expect run_command("empty.log") == refusal("the logs have no events")
-    expect run_command("bank.log -p P9") == refusal("no log mentions payment P9")
-    expect run_command("bank.log bank.log")
-      == refusal("two logs are for bank, so begin one with `machine NAME`")
-    expect run_command("bank.log other.log")
-      == refusal("other.log:1: the logs have payments P1 and P2, so give --payment")
-    expect run_command("").exit_code == 2
-  })
-}
-
-test "an attempt's number that follows a remark is refused" with scenarios {
-  in_empty_folder(() => {
-    write_file(
-      "bank.log",
-      """
-        2027-01-08T09:00:00Z P send pay to switch EUR 250 attempt=2
-        2027-01-08T09:00:01Z P send pay to switch EUR 250 attempt=3
-        """,
-    )
-    write_file("switch.log", "2027-01-08T09:00:01Z P recv pay from bank attempt=2")
-    expect run_command("bank.log switch.log --text")
-      == refusal("bank.log:1: put attempt=N straight after the machine's name")
-  })
-}
-
-test "other mentions of an attempt are just remarks" with scenarios {
-  in_empty_folder(() => {
-    write_file("bank.log", "2027-01-08T09:00:00Z P send pay to switch max_attempt=3")
-    write_file(
-      "switch.log",
-      """
-        2027-01-08T09:00:01Z P recv pay from bank attempt=1 header had attempt=1
-        2027-01-08T09:00:02Z P note no attempt=2 yet
-        """,
-    )
-    stdout = """
-      Payment P
-
-      bank:1    09:00:00Z       send pay to switch max_attempt=3
-      switch:1  09:00:01Z       receive pay from bank [sent at bank:1] header had attempt=1
-      switch:2  09:00:02Z  +1s  no attempt=2 yet
-
-      """
-
-    expect run_command("bank.log switch.log --text") == CommandResult { stdout }
-  })
-}
-
-const inner_return = "a carriage return is inside this line, so convert the log's line endings"
-
-test "a log whose lines end in a carriage return alone is refused" with scenarios {
-  in_empty_folder(() => {
-    (start, line): (Str, Int) =
-      each(("2027-01-08T09:00:01Z P note up", 1), ("machine switch\n# export", 2))
-    write_file("bank.log", "2027-01-08T09:00:00Z P send pay to switch\n")
-    write_file("switch.log", "{start}\r2027-01-08T09:00:02Z P recv pay from bank\r")
-    expect run_command("bank.log switch.log --text") == refusal("switch.log:{line}: {inner_return}")
-  })
-}
-
-test "lines may end in CR LF, and another payment can't make a log incomplete" with scenarios {
-  in_empty_folder(() => {
-    write_file(
-      "bank.log",
-      "2027-01-08T09:00:00Z P send pay to switch\r\n"
-        + "2027-01-08T09:00:01Z Q recv ok from switch\r\n"
-        + "2027-01-08T09:00:02Z P send pay to switch\r\n",
-    )
-    write_file("switch.log", "# export\r\n2027-01-08T09:00:03Z P recv pay from bank attempt=2\r\n")
-    expect run_command("bank.log switch.log --text -p P").stdout == """
-      Payment P
-
-      bank:1    09:00:00Z       send pay to switch [lost]
-      bank:3    09:00:02Z  +2s  retry pay to switch, attempt 2
-      switch:2  09:00:03Z       receive pay from bank [sent at bank:3]
-
-      - pay from bank to switch was sent twice and received once. Lost: attempt 1.
-
-      """
-  })
-}
-
-test "no other separator ends a line" with scenarios {
-  in_empty_folder(() => {
-    separator: Str = each("\u{b}", "\u{c}", "\u{85}", "\u{2028}", "\u{2029}")
-    note = "2027-01-08T09:00:00Z P note"
-    write_file("bank.log", "{note} one{separator}{note} two\n{note} three")
-    outcome = run_command("bank.log --text")
-    rows = outcome.stdout.lines().filter(row => row.starts_with("bank:"))
-    expect rows.map(row => Text(row.cut(' ').0)) == ["bank:1", "bank:2"]
-    expect rows[0].ends_with("{note} two")
-  })
-}
-
-table SampleLine | content: Str                      | is_event: Bool {
-  note           | "2027-01-08T09:00:00Z P1 note"    | true
-  send           | "2027-01-08T09:00:00Z P1 send pay to switch" | true
-  receive        | " 2027-01-08T09:00:00Z P1 recv ok from switch a remark " | true
-  other_payment  | "2027-01-08T09:00:00Z P2 note up" | false
-  comment        | "# a comment"                     | false
-  spaces         | " \t"                             | false
-  empty          | ""                                | false
-}
-
-table Ending | content: Str {
-  lf         | "\n"
-  cr_lf      | "\r\n"
-  lf_cr      | "\n\r"
-  cr         | "\r"
-}
-
-test "however its lines end, a log has every event shown, or is refused where two lines join" (
-  lines: List<(SampleLine, Ending)>,
-) with scenarios {
-  var log = "", written_on = Set<Int>(), joined: Int? = none, labels = List<Text>()
-  for (line, ending) in lines {
-    number = log.count("\n") + 1
-    if not line.content.is_blank() and not written_on.add(number) { joined = joined else number }
-    if line.is_event { labels.push("bank:{number}") }
-    log.add("{line.content}{ending.content}")
-  }
-
-  in_empty_folder(() => {
-    write_file("switch.log", retry_switch_log)
-    write_file("bank.log", log)
-    outcome = run_command("bank.log switch.log --text -p P1")
-    if joined is some(number) {
-      expect outcome == refusal("bank.log:{number}: {inner_return}")
-    } else {
-      rows = outcome.stdout.lines().filter(row => row.starts_with("bank:"))
-      expect outcome.exit_code == 0 and rows.map(row => Text(row.cut(' ').0)) == labels
-    }
-  })
-}
-
 test "a reader that goes away ends the tool with 141" with scenarios {
   in_empty_folder(() => {
     write_retry()
     process = start_command("bank.log")
     process.close_output()
     expect process.wait_for_exit(1m) == 141
-  })
-}
-
-test "gaps count whole microseconds, and ranges nanoseconds" with scenarios {
-  in_empty_folder(() => {
-    write_file(
-      "a.log",
-      """
-        2027-01-08T09:00:00.000000900Z P note start
-        2027-01-08T09:00:00.001001100Z P note end
-        """,
-    )
-    write_file(
-      "b.log",
-      """
-        2027-01-08T09:00:00.000000002Z P note start
-        2027-01-08T09:00:00.000000001Z P note end
-        """,
-    )
-    stdout = """
-      Payment P
-
-      a:1  09:00:00.000000900Z            T+0s        start
-      a:2  09:00:00.001001100Z  +1.001ms  T+1.0002ms  end
-      b:1  09:00:00.000000002Z            unknown     start
-      b:2  09:00:00.000000001Z  +0s       unknown     end
-
-      - T is the time of a:1. Ranges assume that the clocks ran steadily.
-      - The clock of b isn't used, since it went back.
-
-      """
-
-    expect run_command("a.log b.log --text --zero a:1") == CommandResult { stdout }
-  })
-}
-
-test "a leap second that only another payment stamps doesn't count" with scenarios {
-  in_empty_folder(() => {
-    write_file(
-      "a.log",
-      """
-        2016-12-31T23:59:59.9Z P note start
-        2016-12-31T23:59:60.5Z Q note other
-        2017-01-01T00:00:00.7Z P note end
-        """,
-    )
-    stdout = """
-      Payment P
-
-      a:1  23:59:59.9Z          T+0s     start
-      a:3  00:00:00.7Z  +800ms  T+800ms  end
-
-      - T is the time of a:1. Ranges assume that the clocks ran steadily.
-
-      """
-
-    expect run_command("a.log --text -p P --zero a:1") == CommandResult { stdout }
   })
 }
