@@ -76,11 +76,11 @@ fn upstream(history: History, event: Size) -> Set<Size> {
 }
 
 test "an attempt is below its possible receipt only if that receipt may lead to it" (
-  seed: u32,
+  batch: u32,
   faults: Faults,
 ) {
-  for run in 0..10 {
-    history = history_of(model.random_trace(u64(seed) * 10 + u64(run), 40, faults)) else continue
+  for seed in model.seeds(batch) {
+    history = history_of(model.random_trace(seed, 40, faults)) else continue
     rows = history.display.rows
     for receipt in history.display.events {
       if history.action(receipt) is not :receive(_, _) { continue }

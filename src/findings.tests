@@ -81,9 +81,9 @@ fn abridged(attempts: [Int]) -> List<Int> {
   }
 }
 
-test "lists as lost just what no explanation delivers to a whole log" (seed: u32, faults: Faults) {
-  for run in 0..10 {
-    trace = model.random_trace(u64(seed) * 10 + u64(run), 12, faults)
+test "lists as lost just what no explanation delivers to a whole log" (batch: u32, faults: Faults) {
+  for seed in model.seeds(batch) {
+    trace = model.random_trace(seed, 12, faults)
     found = of(history_of(trace) else continue)
     worlds = model.simplest_worlds(trace)
     var losses = Map<Message, (List<Int>, List<Int>)>()
@@ -149,9 +149,9 @@ test "every attempt that any line names is in its message's count" (seed: u64, f
   }
 }
 
-test "a clock is blamed only for an order that every explanation has" (seed: u32, faults: Faults) {
-  for run in 0..10 {
-    trace = model.random_trace(u64(seed) * 10 + u64(run), 12, faults)
+test "a clock is blamed only for an order that every explanation has" (batch: u32, faults: Faults) {
+  for seed in model.seeds(batch) {
+    trace = model.random_trace(seed, 12, faults)
     worlds = model.simplest_worlds(trace)
     if worlds.is_empty() or trace.steps.is_empty() { continue }
     logs = written_and_read(trace, seed)

@@ -50,9 +50,9 @@ test "a possible influence is passed on, even from a retry that's scheduled late
   expect found[7..] == [:possible, :possible, :unrelated]
 }
 
-test "covers all that leads to an event in any explanation" (seed: u32, faults: Faults) {
-  for run in 0..10 {
-    trace = model.random_trace(u64(seed) * 10 + u64(run), 12, faults)
+test "covers all that leads to an event in any explanation" (batch: u32, faults: Faults) {
+  for seed in model.seeds(batch) {
+    trace = model.random_trace(seed, 12, faults)
     pairing = Pairing.of(trace, :at_most_once) catch _ { continue }
     influence = Influence.of(trace, pairing)
     worlds = model.worlds(trace, pairing.delivery is :repeatable)

@@ -194,3 +194,7 @@ pub fn random_trace(seed: u64, moves: Size, faults: Faults) -> Trace {
   for machine, log in logs[..given] { steps.append(log.map(action => Step { machine, action })) }
   Trace { machines: machines[..given], steps }
 }
+
+// Turns one generated input into ten seeds, which no other input shares. Few small traces have a
+// hard case, such as retries that cross, so a test that needs one has to try many.
+pub fn seeds(batch: u32) -> List<u64> { List.filled_by(10, index => u64(batch) * 10 + u64(index)) }

@@ -115,9 +115,9 @@ fn fate_in(worlds: [World], send: Int) -> Fate {
   if count == 0 { :unreceived } else if count == worlds.size { :delivered } else { :uncertain }
 }
 
-test "agrees with trying every explanation" (seed: u32, faults: Faults, assumed: Delivery) {
-  for run in 0..10 {
-    expect_same_as_model(model.random_trace(u64(seed) * 10 + u64(run), 12, faults), assumed)
+test "agrees with trying every explanation" (batch: u32, faults: Faults, assumed: Delivery) {
+  for seed in model.seeds(batch) {
+    expect_same_as_model(model.random_trace(seed, 12, faults), assumed)
   }
 }
 

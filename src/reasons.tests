@@ -59,12 +59,12 @@ fn modeled(trace: Trace, worlds: [World], send: Size) -> Reason? {
 }
 
 test "each reason agrees with trying every explanation" (
-  seed: u32,
+  batch: u32,
   faults: Faults,
   assumed: Delivery,
 ) {
-  for run in 0..10 {
-    trace = model.random_trace(u64(seed) * 10 + u64(run), 12, faults)
+  for seed in model.seeds(batch) {
+    trace = model.random_trace(seed, 12, faults)
     pairing = Pairing.of(trace, assumed) catch _ { continue }
     worlds = model.worlds(trace, pairing.delivery is :repeatable)
     found = by_send(trace, pairing)

@@ -2,11 +2,11 @@ import ./model { Faults }
 import ./schedule { Schedule }
 import ./timing_model { Spread, TimedRun, random_run, sorted_plainly }
 
-// Tries ten random runs, each with one of its events as zero.
-fn each_run<E>(seed: u32, faults: Faults, check: fn(TimedRun, Size) fails E) {
-  for index in 0..10 {
-    run = random_run(u64(seed) * 10 + u64(index), faults, jumps: index % 2 == 1) else continue
-    check(run, (Int(seed) + index) % run.stamps.size)
+// Tries a batch of random runs, each with one of its events as zero.
+fn each_run<E>(batch: u32, faults: Faults, check: fn(TimedRun, Size) fails E) {
+  for index, seed in model.seeds(batch) {
+    run = random_run(seed, faults, jumps: index % 2 == 1) else continue
+    check(run, (Int(batch) + index) % run.stamps.size)
   }
 }
 
@@ -22,10 +22,10 @@ fn modeled(run: TimedRun, zero: Size) -> (List<ClockUse>, Spread) {
 }
 
 test "the clocks that are used, and each event's time, are the model's" (
-  seed: u32,
+  batch: u32,
   faults: Faults,
 ) {
-  each_run(seed, faults, (run, zero) => {
+  each_run(batch, faults, (run, zero) => {
     (clocks, spread) = modeled(run, zero)
     timeline = Timeline.of(run.history(), zero)
     expect timeline.clocks == clocks
@@ -40,14 +40,14 @@ fn display_by_time(run: TimedRun, zero: Size) -> Schedule {
 }
 
 test "moving one machine's stamps doesn't change the timeline, or move a row" (
-  seed: u32,
+  batch: u32,
   faults: Faults,
   shift: i32,
 ) {
-  each_run(seed, faults, (run, zero) => {
+  each_run(batch, faults, (run, zero) => {
     var moved = copy run
     for event, edit stamp in moved.stamps {
-      if run.machine(event) == Int(seed) % run.trace.machines.size { stamp += shift }
+      if run.machine(event) == Int(batch) % run.trace.machines.size { stamp += shift }
     }
 
     expect Timeline.of(moved.history(), zero) == Timeline.of(run.history(), zero)
@@ -55,8 +55,8 @@ test "moving one machine's stamps doesn't change the timeline, or move a row" (
   })
 }
 
-test "each time in transit is the model's" (seed: u32, faults: Faults) {
-  each_run(seed, faults, (run, zero) => {
+test "each time in transit is the model's" (batch: u32, faults: Faults) {
+  each_run(batch, faults, (run, zero) => {
     (_, spread) = modeled(run, zero)
     expected = List.filled_by(run.stamps.size, event => modeled_transit(run, spread, event))
     expect Timeline.of(run.history(), zero).transits == expected
@@ -97,16 +97,16 @@ test "with steady clocks, every range holds what really happened" (
   }
 }
 
-test "rows by time are in the model's order" (seed: u32, faults: Faults) {
-  each_run(seed, faults, (run, zero) => {
+test "rows by time are in the model's order" (batch: u32, faults: Faults) {
+  each_run(batch, faults, (run, zero) => {
     (_, spread) = modeled(run, zero)
     times = List.filled_by(run.stamps.size, event => spread.range(zero, event))
     expect display_by_time(run, zero).events == run.after_causes(sorted_plainly(times))
   })
 }
 
-test "by time, no row is above one that surely happened before it" (seed: u32, faults: Faults) {
-  each_run(seed, faults, (run, zero) => {
+test "by time, no row is above one that surely happened before it" (batch: u32, faults: Faults) {
+  each_run(batch, faults, (run, zero) => {
     (times, display) = (Timeline.of(run.history(), zero).times, display_by_time(run, zero))
     for first, early in times {
       for second, late in times {

@@ -29,11 +29,11 @@ test "an ambiguous receipt names its attempts" {
 }
 
 test "an ambiguous receipt names every attempt that it has in some explanation" (
-  seed: u32,
+  batch: u32,
   faults: Faults,
 ) {
-  for run in 0..10 {
-    trace = model.random_trace(u64(seed) * 10 + u64(run), 12, faults)
+  for seed in model.seeds(batch) {
+    trace = model.random_trace(seed, 12, faults)
     history = history_of(trace) else continue
     worlds = model.simplest_worlds(trace)
     for receipt, step in trace.steps {
