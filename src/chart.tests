@@ -59,17 +59,9 @@ test "a timeline changes no order, arrow, verdict or shade" (seed: u64, faults: 
   (plain, timed) = (Picture.of(history), Picture.of(history, none, timeline))
   expect timed.points == plain.points and timed.arrows == plain.arrows
   for on in history.display.events {
-    expect verdict_beside(timed, on) == verdict_beside(plain, on)
-    (plain_shade, timed_shade) = (plain.shade_of(on), timed.shade_of(on))
-    for at in plain.points {
-      expect timed.color_at(timed_shade, at) == plain.color_at(plain_shade, at)
-    }
+    expect timed.verdict_beside(on) == plain.verdict_beside(on)
+    expect timed.colors(on) == plain.colors(on)
   }
-}
-
-fn verdict_beside(picture: Picture, event: Size) -> Text? {
-  texts = picture.texts_beside(event)
-  texts[texts.size - 1].cut('[').1?.cut(']').0
 }
 
 test "by time, rows are evenly spaced, and each keeps its text, its mark and its shades" (
@@ -85,27 +77,17 @@ test "by time, rows are evenly spaced, and each keeps its text, its mark and its
   for row, event in sorted.display.events {
     (was, now) = (by_cause.points[event], by_time.points[event])
     expect now == Point { x: was.x, y: lanes_top + (row + 1) * row_height }
-    expect by_time.cells_at(now.y + 4) == by_cause.cells_at(was.y + 4)
+    expect by_time.cells_beside(event) == by_cause.cells_beside(event)
     expect by_time.question_marks().has(now) == by_cause.question_marks().has(was)
-    expect colors(by_time, event) == colors(by_cause, event)
+    expect by_time.colors(event) == by_cause.colors(event)
   }
-}
-
-// Each event's color, on its lane and behind its text, while this one is selected.
-fn colors(picture: Picture, selected: Size) -> List<(Text?, Text?)> {
-  (shade, text_x) = (picture.shade_of(selected), picture.width() - margin - 1)
-  picture.points.map(
-    at => (picture.color_at(shade, at), picture.color_at(shade, Point { x: text_x, y: at.y }))
-  )
 }
 
 test "by time, a receipt above a later retry has no arrow from it, but is still ambiguous" {
   history = History.of(logs_of(["a: recv m from b", "b: send m to a; send m to a"]), :at_most_once)
   timeline = Timeline.of(history, 1)
   picture = Picture.of(history.sorted_by_time(timeline.times), none, timeline)
-  expect picture.arrows.map(
-    arrow => (arrow.kind, picture.event_at(arrow.from), picture.event_at(arrow.to))
-  ) == [("ambiguous", 1, 0), ("unknown", 2, none)]
+  expect picture.links() == [("ambiguous", 1, 0), ("unknown", 2, none)]
   expect picture.question_marks() == [picture.points[0]]
-  expect verdict_beside(picture, 0) == "ambiguous: attempt 1 or 2"
+  expect picture.verdict_beside(0) == "ambiguous: attempt 1 or 2"
 }

@@ -1,20 +1,11 @@
 import ./model { Faults }
-import ./picture { DrawnArrow, Picture }
+import ./picture { Link, Picture }
 import ./samples { history_of, logs_of }
-
-// An arrow's kind, and the events at its tail and its head. A stub has an event at just one end.
-type Link = (Text, Size?, Size?)
-
-fn links(picture: Picture) -> List<Link> {
-  picture.arrows.map(
-    arrow => (arrow.kind, picture.event_at(arrow.from), picture.event_at(arrow.to))
-  )
-}
 
 test "a receipt with no logged send has an arrow that comes down to it from the sender's side" {
   picture =
     Picture.of(History.of(logs_of(["a:", "b: recv m from a; recv m from c"]), :at_most_once))
-  expect links(picture) == [("unknown", none, 0), ("unknown", none, 1)]
+  expect picture.links() == [("unknown", none, 0), ("unknown", none, 1)]
   expect picture.arrows.all(arrow => arrow.from.y < arrow.to.y)
   expect picture.arrows[0].from.x < picture.lanes[1].x < picture.arrows[1].from.x
 }
@@ -43,7 +34,7 @@ test "draws the arrows that were chosen, each in its own style" (seed: u64, faul
     })
   }
 
-  expect links(Picture.of(history)) == expected
+  expect Picture.of(history).links() == expected
 }
 
 test "a stub heads for the other machine, and stays in its own row" (seed: u64, faults: Faults) {

@@ -1,7 +1,7 @@
 import ./logs { Logs }
 import ./model { Faults }
 import ./ranges { Range }
-import ./samples { history_of, logs_of, numbers_in, stamped_at, written_and_read }
+import ./samples { abridged, history_of, logs_of, numbers_in, stamped_at, written_and_read }
 import ./timing_model
 
 fn texts_of(logs: Logs) -> List<Text> {
@@ -70,15 +70,6 @@ test "reports the worst disagreement of two clocks, and a clock that went back" 
 // The attempts in the sentence that has this heading.
 fn listed(text: Str, heading: Str) -> List<Int> {
   numbers_in((text.cut_text(heading).1 else "").cut('.').0)
-}
-
-// More than six are given by their count, the first and the last.
-fn abridged(attempts: [Int]) -> List<Int> {
-  if attempts.size <= 6 {
-    attempts
-  } else {
-    [attempts.size, attempts[0], attempts[attempts.size - 1]]
-  }
 }
 
 test "lists as lost just what no explanation delivers to a whole log" (batch: u32, faults: Faults) {

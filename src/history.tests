@@ -43,12 +43,7 @@ test "logs with other clocks give the same picture or refusal" (
 
   (picture, other) = (Picture.of(history), Picture.of(History.of(second, :at_most_once)))
   expect picture.points == other.points and picture.arrows == other.arrows
-  for on in history.display.events {
-    (shade, other_shade) = (picture.shade_of(on), other.shade_of(on))
-    for at in picture.points {
-      expect picture.color_at(shade, at) == other.color_at(other_shade, at)
-    }
-  }
+  for on in history.display.events { expect picture.colors(on) == other.colors(on) }
 }
 
 // The labels of the rows by time, from the top. `seconds` has each event's stamp.

@@ -1,7 +1,7 @@
 // Reads a finished SVG back, so that tests can check what a viewer sees and not what was meant.
 import ./chart
 import ./history { History }
-import ./layout { Point, row_height }
+import ./layout { Point, lanes_top, margin }
 import ./timeline { Timeline }
 
 pub data Lane { name: Text, x: Int }
@@ -46,20 +46,30 @@ fn read_arrow(markup: Text) -> DrawnArrow {
 
 pub fn Picture.event_at(self, point: Point) -> Size? { @points.find(point).map(at => Size(at)) }
 
-// The contents of the text elements in an event's row, to the right of the lanes.
-pub fn Picture.texts_beside(self, event: Size) -> List<Text> {
-  table = between(@svg, `<g class="over">`, `<path class="lane`)
-  pieces(table, "<text")
-    .filter(text => (number(text, ` y="`) - @points[event].y).abs() < row_height / 2)
-    .map(text => between(text, ">", "</text>").replace("&#39;", "'"))
+// An arrow's kind, and the events at its tail and its head. A stub has an event at just one end.
+pub type Link = (Text, Size?, Size?)
+
+pub fn Picture.links(self) -> List<Link> {
+  @arrows.map(arrow => (arrow.kind, @event_at(arrow.from), @event_at(arrow.to)))
 }
 
-// Where each text element on this baseline begins, to the right of the lanes, and what it reads as.
-pub fn Picture.cells_at(self, y: Int) -> List<(Int, Text)> {
+// A text element to the right of the lanes: where it begins, and what it reads as.
+pub data Cell { x: Int, text: Text }
+
+pub fn Picture.headings(self) -> List<Cell> { @cells_at(lanes_top - 9) }
+
+pub fn Picture.cells_beside(self, event: Size) -> List<Cell> { @cells_at(@points[event].y + 4) }
+
+pub fn Picture.verdict_beside(self, event: Size) -> Text? {
+  cells = @cells_beside(event)
+  cells[cells.size - 1].text.cut('[').1?.cut(']').0
+}
+
+fn Picture.cells_at(self, baseline: Int) -> List<Cell> {
   table = between(@svg, `<g class="over">`, `<path class="lane`)
-  pieces(table, "<text").filter(text => number(text, ` y="`) == y).map(text => {
+  pieces(table, "<text").filter(text => number(text, ` y="`) == baseline).map(text => {
     words = pieces(text.cut_text("</text>").0, ">").map(piece => Text(piece.cut('<').0)).join("")
-    (number(text, ` x="`), words.trim().replace("&#39;", "'"))
+    Cell { x: number(text, ` x="`), text: words.trim().replace("&#39;", "'") }
   })
 }
 
@@ -93,6 +103,12 @@ pub fn Picture.color_at(self, shade: Str, at: Point) -> Text? {
   region =
     try pieces(shade, "<g ").last_where(each => is_in_outline(each, at) or @is_in_band(each, at))
   between(region, "fill='", "'")
+}
+
+// Each event's color, on its lane and behind its text, while this one is selected.
+pub fn Picture.colors(self, selected: Size) -> List<(Text?, Text?)> {
+  (shade, text_x) = (@shade_of(selected), @width() - margin - 1)
+  @points.map(at => (@color_at(shade, at), @color_at(shade, Point { x: text_x, y: at.y })))
 }
 
 // A point is inside a polygon if an odd number of its edges pass below that point.

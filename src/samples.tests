@@ -67,3 +67,12 @@ pub fn stamped(trace: Trace, stamps: [Text]) -> Logs {
 pub fn numbers_in(text: Str) -> List<Int> {
   text.words().filter_map(word => word.trim_chars(",").to_int())
 }
+
+// More than six attempts are given by their count, the first and the last.
+pub fn abridged(attempts: [Int]) -> List<Int> {
+  if attempts.size <= 6 {
+    attempts
+  } else {
+    [attempts.size, attempts[0], attempts[attempts.size - 1]]
+  }
+}

@@ -1,6 +1,6 @@
 import random
 import ./model { Faults }
-import ./samples { history_of, logs_of, numbers_in }
+import ./samples { abridged, history_of, logs_of, numbers_in }
 
 fn verdicts(texts: [Str]) -> List<Text> {
   history = History.of(logs_of(texts), :at_most_once)
@@ -44,8 +44,7 @@ test "an ambiguous receipt names every attempt that it has in some explanation" 
       if sources.size == 1 { continue }
 
       named = sources.filter_map(source => source).map(send => Int(history.attempt(send))).sorted()
-      expect numbers_in(text)
-        == if named.size <= 6 { named } else { [named.size, named[0], named[named.size - 1]] }
+      expect numbers_in(text) == abridged(named)
       expect text.contains("isn't logged") == sources.has(none)
     }
   }
