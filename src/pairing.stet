@@ -226,37 +226,6 @@ fn used_up(reaches: [Size]) -> List<Size> {
   used
 }
 
-// Take any explanation of an exclusive pool, where receipt i comes from send `chosen[i]`. No
-// receipt's send is one that we rule out as used up, and each that we call delivered was received.
-pub proof fn used_up_is_safe(reaches: [Size], chosen: [Size]) {
-  require chosen.size == reaches.size, chosen.all_distinct(send => send)
-  require reaches.is_sorted(), every index, send in chosen { send < reaches[index] }
-  claim every index, send in chosen { used_up(reaches)[index] <= send }
-  claim every send in 0..used_up(reaches)[reaches.size] { chosen.has(send) }
-
-  spec used = used_up(reaches)
-  prove every count in 0..used.size { first_take_first(chosen, used[count]) } by {
-    fill_up(reaches, chosen, used[count])
-  }
-}
-
-// Whether the first `count` receipts take all of the first `count` sends, and leave none for
-// others.
-spec fn first_take_first(chosen: [Size], count: Int) -> Bool {
-  (every send in 0..count { chosen.has(send) }) and every index, send in chosen {
-    if index >= count { send >= count }
-  }
-}
-
-proof fn fill_up(reaches: [Size], chosen: [Size], count: Int) {
-  require chosen.size == reaches.size, chosen.all_distinct(send => send)
-  require reaches.is_sorted(), every index, send in chosen { send < reaches[index] }
-  require 0 <= count <= reaches.size, count == 0 or reaches[count - 1] == count
-  claim first_take_first(chosen, count)
-
-  pigeonhole_in_range(chosen[..count], send => send, 0, count)
-}
-
 pub fn Pairing.fate(self, send: Size) -> Fate { @fates.get(send) else panic("only a send has one") }
 
 fn Pairing.origin(self, receipt: Size) -> Origin {

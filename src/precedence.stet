@@ -86,7 +86,7 @@ pub spec fn is_one_machine_in_order(order: Schedule, events: [Size]) -> Bool {
   }
 }
 
-pub fn union(first: [Int], second: [Int]) -> Frontier {
+fn union(first: [Int], second: [Int]) -> Frontier {
   require first.size == second.size
 
   List.filled_by(first.size, machine => max(first[machine], second[machine]))
