@@ -97,7 +97,9 @@ fn Routes.of(trace: Trace, pairing: Pairing) -> Routes {
   routes
 }
 
-// For each event, the latest one in the machine's lane that could have influenced it.
+// Each event's *news* of the machine: the latest event in its lane that could have influenced that
+// one. spreading.stet passes news along the routes, with events as its nodes and news as its
+// levels.
 fn news_of(
   machine: Size,
   lane: [Size],
@@ -110,12 +112,12 @@ fn news_of(
     and is_lane(trace, machine, lane)
   claim if is_sound {
     result.size == trace.steps.size and every from in lane {
-      every to in 0..result.size { is_right(trace, pairing, result, from, to) }
+      every to in 0..result.size { is_sound_news(trace, pairing, result, from, to) }
     }
   }
 
   precedence = pairing.precedence
-  var known = precedence.pasts.map(past => past[machine])
+  var first_news = precedence.pasts.map(past => past[machine])
   var limits = List.filled(trace.steps.size, Int.max_value())
   prove if is_sound { is_one_machine_in_order(precedence.order, lane) }
   for done, receipt in routes.receipts {
@@ -128,36 +130,37 @@ fn news_of(
       }
     }
 
-    limits[receipt] = horizon(precedence, lane, receipt)
+    limits[receipt] = limit_at(precedence, lane, receipt)
   }
 
   // We know nothing about a send that isn't logged, so that could have followed anything short of
   // the receipt's own consequences.
   for done, receipt in routes.open {
     invariant every to, past in precedence.pasts {
-      known[to]
+      first_news[to]
         == if routes.open[..done].has(to) { max(past[machine], limits[to]) } else { past[machine] }
     }
 
-    known[receipt] = max(known[receipt], limits[receipt])
+    first_news[receipt] = max(first_news[receipt], limits[receipt])
   }
 
   // A receipt can be scheduled before a send that it could come from, so one pass isn't enough.
-  news = spreading.spread(known, routes.followers, limits, precedence.order.events)
+  news = spreading.spread(first_news, routes.followers, limits, precedence.order.events)
   prove every event, row in precedence.order.rows { precedence.order.events[row] == event }
   prove every from in lane {
     every to in 0..news.size {
-      if is_sound { is_right(trace, pairing, news, from, to) }
+      if is_sound { is_sound_news(trace, pairing, news, from, to) }
     }
   } by {
-    spread_is_right(trace, pairing, routes, known, limits, news, from, to)
+    spread_news_is_sound(trace, pairing, routes, first_news, limits, news, from, to)
   }
 
   news
 }
 
-// The last event in the lane that doesn't have to follow the receipt.
-fn horizon(precedence: Precedence, lane: [Size], receipt: Size) -> Int {
+// The latest news that the receipt can let in, which is the last event in the lane that doesn't
+// have to follow it.
+fn limit_at(precedence: Precedence, lane: [Size], receipt: Size) -> Int {
   count = precedence.count_not_after(lane, receipt)
   if count == 0 { no_event } else { lane[count - 1] }
 }

@@ -1,5 +1,6 @@
 // Spreads levels through a graph that may have cycles (the widest-path problem). A node passes its
-// level to those that it links to, but raises none above that one's limit.
+// level to those that it links to, but raises none above that one's limit. In influence.news_of, a
+// node is an event, and its level is its news of one machine.
 part proofs/spreading
 
 // `pending` has the nodes that rose after their turn, each with its new level.

@@ -7,7 +7,8 @@ spec fn holds(order: Schedule, frontier: [Int], event: Int) -> Bool {
     and event <= frontier[order.nodes[event].machine]
 }
 
-// Whether one step of the search adds `from` to the frontier of `to`.
+// Whether the frontier of `to` has to hold `from`, since the event before it on its machine has
+// news of `from`, or a message that it may have received could bring that.
 spec fn inherits(trace: Trace, pairing: Pairing, possible: [Frontier], from: Int, to: Int) -> Bool {
   require 0 <= to < possible.size, possible.size == trace.steps.size
 
@@ -34,10 +35,10 @@ spec fn is_complete(trace: Trace, pairing: Pairing, possible: [Frontier], to: In
 
 spec fn is_bounded(trace: Trace, pairing: Pairing, possible: [Frontier]) -> Bool {
   possible.size == trace.steps.size
-    and every to, frontier in possible { is_fair(trace, pairing, frontier, to) }
+    and every to, frontier in possible { is_bounded_frontier(trace, pairing, frontier, to) }
 }
 
-spec fn is_fair(trace: Trace, pairing: Pairing, frontier: [Int], to: Int) -> Bool {
+spec fn is_bounded_frontier(trace: Trace, pairing: Pairing, frontier: [Int], to: Int) -> Bool {
   spec order = pairing.precedence.order
   every from in 0..trace.steps.size {
     if holds(order, frontier, from) {
@@ -112,8 +113,9 @@ spec fn starts_with(trace: Trace, pairing: Pairing, from: Int, to: Int) -> Bool 
     or (trace.is_receipt(to) and pairing.is_open(to) and not leads_to(order, to, from))
 }
 
-// What is_fair and is_complete ask about two events, of the news from the first one's machine.
-spec fn is_right(trace: Trace, pairing: Pairing, news: [Int], from: Int, to: Int) -> Bool {
+// What is_bounded_frontier and is_complete ask about two events, of the news from the first one's
+// machine.
+spec fn is_sound_news(trace: Trace, pairing: Pairing, news: [Int], from: Int, to: Int) -> Bool {
   spec order = pairing.precedence.order
   0 <= to < news.size
     and if from <= news[to] {
@@ -128,11 +130,11 @@ spec fn is_right(trace: Trace, pairing: Pairing, news: [Int], from: Int, to: Int
     }
 }
 
-proof fn spread_is_right(
+proof fn spread_news_is_sound(
   trace: Trace,
   pairing: Pairing,
   routes: Routes,
-  known: [Int],
+  first_news: [Int],
   limits: [Int],
   news: [Int],
   from: Int,
@@ -143,9 +145,9 @@ proof fn spread_is_right(
 
   require pairing.is_of(trace),
     routes.are_of(trace, pairing, count),
-    known.size == news.size == count
+    first_news.size == news.size == count
   require 0 <= from < count, 0 <= to < count, are_limits(trace, pairing, limits, from)
-  require every event, latest in known {
+  require every event, latest in first_news {
     (from <= latest) == starts_with(trace, pairing, from, event) and latest <= news[event]
   }
 
@@ -153,9 +155,9 @@ proof fn spread_is_right(
     spreading.is_passed(latest, routes.followers[event], limits, news)
   }
 
-  require spreading.keeps_seals(known, routes.followers, limits, news)
+  require spreading.keeps_seals(first_news, routes.followers, limits, news)
 
-  claim is_right(trace, pairing, news, from, to)
+  claim is_sound_news(trace, pairing, news, from, to)
 
   // The news can't get into a fenced group that lacks `from`.
   prove every event in 0..count {
@@ -193,7 +195,7 @@ proof fn spread_is_right(
   }
 
   prove spreading.is_sealed(past, from, routes.followers, limits)
-  prove spreading.is_below(past, from, known)
+  prove spreading.is_below(past, from, first_news)
   prove spreading.is_below(past, from, news)
 }
 
@@ -212,7 +214,7 @@ proof fn news_makes_frontiers(
 
   require every from, step in trace.steps {
     step.machine < by_machine.size and every to in 0..possible.size {
-      is_right(trace, pairing, by_machine[step.machine], from, to)
+      is_sound_news(trace, pairing, by_machine[step.machine], from, to)
     }
   }
 
