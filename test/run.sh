@@ -12,9 +12,14 @@ cmp chart.svg "$example/chart.svg"
 grep -qF 'receive transfer from sending-bank [ambiguous: attempt 1 or 2]' out
 grep -qF 'send credit to receiving-bank [lost]' out
 
-# README.md quotes eight lines of this table.
-"$PROGRAM" "$@" --text --zero sending-bank:5 | sed 's/^/    /' > out
-[ "$(grep -cxFf out "$example/../../README.md")" = 8 ]
+# README.md quotes the logs and that table in full.
+readme=$example/../../README.md
+cat "$@" out | sed '/^$/d; s/^/    /' > quoted
+grep -xFf quoted "$readme" | cmp - quoted
+
+# It quotes eight more lines from this table.
+"$PROGRAM" "$@" --text --zero sending-bank:5 | sed 's/^/    /' | grep -vxFf quoted > out
+[ "$(grep -cxFf out "$readme")" = 8 ]
 
 # Looking for a log at --out doesn't get in the way of a device, a descriptor or a pipe.
 "$PROGRAM" "$@" > expected
