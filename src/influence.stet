@@ -171,14 +171,7 @@ fn lanes_of(trace: Trace) -> List<List<Size>> {
   claim every step in trace.steps { step.machine < result.size }
 
   var lanes = List.filled(trace.machines.size, List<Size>())
-  for event, step in trace.steps {
-    invariant every machine, lane in lanes {
-      pools.is_rising(lane)
-        and every other in lane { other < event and trace.steps[other].machine == machine }
-    }
-
-    lanes[step.machine].push(event)
-  }
+  for event, step in trace.steps { lanes[step.machine].push(event) }
 
   lanes
 }

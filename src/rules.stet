@@ -274,6 +274,8 @@ pub proof fn ranges_hold_the_truth(
   }
 
   pairing.runs_keep_precedence(history.causes.pairing, trace, run)
+
+  // The true times are one of the timings that the ranges cover.
   prove timeline.is_timing(history, times)
   prove timeline.holds(trace, history.causes.pairing, times)
   if trace.is_receipt(event) {
