@@ -10,13 +10,9 @@ table color(bearing: Bearing) -> Str? {
   :unrelated          => none
 }
 
-test "each event has its bearing's color, on its lane and behind its text" (
-  seed: u64,
-  faults: Faults,
-) {
-  history = history_of(model.random_trace(seed, 12, faults)) else return
+fn expect_true_colors(history: History) {
   picture = Picture.of(history)
-  text_x = Layout.of(history).table_x()
+  (text_left, text_right) = (Layout.of(history).table_x(), picture.width() - margin - 1)
   for on in history.display.events {
     shade = picture.shade_of(on)
     expect picture.ringed(shade) == on
@@ -26,13 +22,26 @@ test "each event has its bearing's color, on its lane and behind its text" (
       points = [
         at,
         Point { x: at.x - shoulder, y: at.y },
-        Point { x: text_x, y: top },
-        Point { x: text_x + 400, y: bottom },
+        Point { x: text_left, y: top },
+        Point { x: text_right, y: bottom },
       ]
 
       for point in points { expect picture.color_at(shade, point) == expected }
     }
   }
+}
+
+test "each event has its bearing's color, on its lane and behind its text" (
+  seed: u64,
+  faults: Faults,
+) {
+  history = history_of(model.random_trace(seed, 12, faults)) else return
+  expect_true_colors(history)
+}
+
+test "a chart with little room for its text is shaded to its edge" {
+  trace = model.random_trace(401, 12, Faults { drops_lines: true, withholds_log: true })
+  expect_true_colors(history_of(trace) else panic("this trace has an explanation"))
 }
 
 test "each kind of region has its own class and color" {
